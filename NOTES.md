@@ -1,0 +1,16 @@
+# Notes
+
+## Open questions about the spec
+SPEC.md is a brief, so these were decided here.
+- **What does "learned" mean?** A card's latest three attempts all passed, and `--streak` changes the three. A typo is a pass.
+- **Where do past marks come from?** From the attempts file if it has them. Otherwise the old check is run again, against the card's first answer written in full, since the old program knew only one answer for each card.
+- **Is "a different word in the deck" a whole answer, or any word of one?** Any word, which is the stricter reading: with "pero" in the deck, "el pero" is wrong for "el perro".
+- **Does the old normalizing drop accents?** No. If it did, "hablo" and "habló" would be the same, and that ending couldn't be protected.
+
+## Rules that must always hold
+1. If I type an answer that the card allows, I'm marked correct, whatever else is in the deck.
+2. If I get a protected ending wrong, it's never let off as a typo.
+3. If I type a different word from my deck, it's never let off as a slip.
+4. If my thumb only slipped, I'm not failed.
+5. A word is listed as wrongly learned exactly when the old marks say that I've learned it and the new ones don't.
+6. My deck and my saved attempts are never changed.
