@@ -1,0 +1,1 @@
+# files: study/answer_check.py
