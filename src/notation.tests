@@ -1,0 +1,62 @@
+fn word_notation(word: Word) -> Text {
+  if word.ending().is_empty() { return word.text }
+  "{word.stem().utf8_lossy()}[{word.ending().utf8_lossy()}]"
+}
+
+fn group_notation(group: Group) -> Text {
+  text = group.slots.map(slot => slot.words.map(word_notation).join("/")).join(" ")
+  if group.is_optional { "({text})" } else { text }
+}
+
+// Parses the text, and writes out what was understood.
+fn reread(text: Str) -> Text {
+  parse(text).phrases.map(phrase => phrase.groups.map(group_notation).join(" ")).join("; ")
+}
+
+test "each part of the notation is read" {
+  text = each("perro", "(el/un) coche/auto", "(yo) habl[o] (muy bien); charl[o]", "[el] gato")
+  expect reread(text) == text
+}
+
+test "a card is normalized as a typed answer is" {
+  expect reread("¿(Tú) HABL[AS]?") == "(tú) habl[as]"
+  expect reread(" coche / auto ;(a)(b)  c - d !") == "coche/auto; (a) (b) c d"
+  expect reread("l’homm[e]") == "l'homm[e]"
+}
+
+test "a letter that straddles the bracket is protected" {
+  expect reread("hablo[\u{301}]") == "habl[ó]"
+}
+
+test "the answer in full has every optional word and each first choice" {
+  expect parse("(el/un) coche/auto roj[o]; carro").in_full() == "el coche rojo"
+}
+
+test "mistakes in the notation are refused" {
+  expect parse(each("", "?", "(el)", "perro;", "a;;b")) fails :no_required_word
+  expect parse(each("(el perro", "el) perro", "((el)) perro", "() perro")) fails :bad_parentheses
+  expect parse(each("amigo(s)", "(l')eau")) fails :part_of_a_word
+  expect parse(each("a/", "/a", "a//b", "a/ (b)", "a/!")) fails :bad_choice
+  expect parse(
+    each("habl[o", "hablo]", "hablo[]", "h[ab]lo", "h[a][o]", "bonit[o/a]", "a [b c]")
+  ) fails :bad_ending
+}
+
+table Token   | text: Str {
+  word        | "ab"
+  accent      | "\u{301}"
+  space       | " "
+  punctuation | "?"
+  hyphen      | "-"
+  open        | "("
+  close       | ")"
+  ending      | "[é]"
+  bracket     | "["
+  slash       | "/"
+  semicolon   | ";"
+}
+
+test "any notation is refused, or means the same when it's written out" (tokens: List<Token>) {
+  once = reread(tokens.map(token => token.text).join("")) catch _ { return }
+  expect reread(once) == once
+}
