@@ -22,3 +22,67 @@ pub fn Word.ending(self) -> [u8] { @text.bytes[@stem_size..] }
 pub fn Answer.in_full(self) -> Text {
   @phrases[0].groups.flat_map(group => group.slots.map(slot => copy slot.words[0].text)).join(" ")
 }
+
+// Returns every word that appears anywhere in the answer.
+pub fn Answer.words(self) -> List<Word> {
+  @phrases.flat_map(phrase => {
+    phrase.groups.flat_map(group => group.slots.flat_map(slot => copy slot.words))
+  })
+}
+
+// What it means for a card to allow some words: they spell out one of its phrases.
+pub spec fn is_allowed(answer: Answer, typed: [Text]) -> Bool {
+  any phrase in answer.phrases { spells_out(phrase.groups, typed) }
+}
+
+// Each group in turn is either filled by the next words, or is optional and left out.
+spec fn spells_out(groups: [Group], typed: [Text]) -> Bool {
+  last = groups.last() else return typed.is_empty()
+  earlier = groups[..groups.size - 1]
+  start = typed.size - last.slots.size
+  (last.is_optional and spells_out(earlier, typed))
+    or (start >= 0 and fills(last.slots, typed[start..]) and spells_out(earlier, typed[..start]))
+}
+
+spec fn fills(slots: [Slot], typed: [Text]) -> Bool {
+  typed.size == slots.size and every i in 0..slots.size {
+    any word in slots[i].words { word.text == typed[i] }
+  }
+}
+
+pub fn Answer.allows(self, typed: [Text]) -> Bool {
+  claim result == is_allowed(self, typed)
+
+  @phrases.any(phrase => phrase.allows(typed))
+}
+
+// This doesn't try each combination of optional words, since there may be very many.
+fn Phrase.allows(self, typed: [Text]) -> Bool {
+  claim result == spells_out(@groups, typed)
+
+  // reached[n] says whether the groups so far can spell out the first n typed words.
+  var reached = List.filled_by(typed.size + 1, n => n == 0)
+  for done, group in @groups {
+    invariant reached.size == typed.size + 1
+    invariant every n in 0..=typed.size { reached[n] == spells_out(@groups[..done], typed[..n]) }
+
+    reached = List.filled_by(typed.size + 1, n => {
+      start = n - group.slots.size
+      (group.is_optional and reached[n])
+        or (start >= 0 and reached[start] and group.is_filled_by(typed[start..n]))
+    })
+  }
+
+  reached[typed.size]
+}
+
+fn Group.is_filled_by(self, typed: [Text]) -> Bool {
+  require typed.size == @slots.size
+  claim result == fills(@slots, typed)
+
+  for i, slot in @slots {
+    if not slot.words.any(word => word.text == typed[i]) { return false }
+  }
+
+  true
+}
