@@ -1,0 +1,48 @@
+// Where the letters are on a phone's keyboard.
+import unicode
+
+// The rows go from top to bottom, and each is centered on the screen.
+pub table Keyboard | rows: Str {
+  qwerty           | "qwertyuiop asdfghjkl zxcvbnm"
+  spanish          | "qwertyuiop asdfghjklñ zxcvbnm"
+  qwertz           | "qwertzuiopü asdfghjklöä yxcvbnm"
+  azerty           | "azertyuiop qsdfghjklm wxcvbn'"
+  russian          | "йцукенгшщзх фывапролджэ ячсмитьбю"
+}
+
+// `across` is the distance of the key's middle from the middle of the screen, in half keys.
+data Key { row: Int, across: Int }
+
+// Returns the letter whose key is held down to get this one. Most letters are their own.
+pub fn base_letter(letter: Char) -> Char {
+  match letter {
+    'ß' => 's'
+    'æ' => 'a'
+    'ø' | 'œ' => 'o'
+    'ł' => 'l'
+    'đ' => 'd'
+    'ı' => 'i'
+    'ъ' => 'ь'
+    else => unicode.nfd("{letter}").char_list()[0]
+  }
+}
+
+fn Keyboard.own_key(self, letter: Char) -> Key? {
+  for row, text in @rows.words().list() {
+    letters = text.char_list()
+    if letters.find(letter) is some(at) { return Key { row, across: 2 * at + 1 - letters.size } }
+  }
+
+  none
+}
+
+fn Keyboard.key(self, letter: Char) -> Key? { @own_key(letter) else @own_key(base_letter(letter)) }
+
+pub fn Keyboard.can_type(self, letter: Char) -> Bool { @key(letter) is not none }
+
+// Says whether the letters are on the same key, or on keys that touch, even at a corner.
+pub fn Keyboard.are_near(self, a: Char, b: Char) -> Bool {
+  first = @key(a) else return false
+  second = @key(b) else return false
+  (first.row - second.row).abs() <= 1 and (first.across - second.across).abs() <= 2
+}

@@ -1,0 +1,63 @@
+test "each kind of slip is named" {
+  expect find_slip(:qwerty, "perro", "pwrro") == :near_key
+  expect find_slip(:qwerty, "canción", "cancion") == :accent
+  expect find_slip(:qwerty, "perro", each("eprro", "prero", "peror")) == :swapped
+  expect find_slip(:qwerty, "perro", each("erro", "pero", "perr")) == :dropped_letter
+  expect find_slip(:qwerty, "l'eau", "leau") == :dropped_letter
+  expect find_slip(:qwerty, "perro", each("operro", "perrro", "perrto", "perrop")) == :extra_letter
+}
+
+test "a key that the thumb was nowhere near isn't a slip" {
+  expect find_slip(:qwerty, "perro", each("parro", "berro", "perros", "pemrro")) is none
+}
+
+test "two slips in a word, or one in a short word, are too many" {
+  expect find_slip(:qwerty, "perro", each("pwrrp", "prro!", "per", "eprrp")) is none
+  expect find_slip(:qwerty, "sol", each("spl", "so", "soll", "slo")) is none
+}
+
+test "a word isn't a slip for itself" (keyboard: Keyboard, word: Text) {
+  expect find_slip(keyboard, word, word) is none
+}
+
+test "the keyboard decides what's near" {
+  expect find_slip(:azerty, "merci", "mzrci") == :near_key
+  expect find_slip(:qwerty, "merci", "mzrci") is none
+  expect find_slip(:russian, "собака", "собпка") == :near_key
+}
+
+test "digits and syllables are never slips" {
+  expect find_slip(:qwerty, "1984", each("1985", "198", "1948", "19844")) is none
+  expect find_slip(:qwerty, "안녕하세요", each("안녕하세", "안녕하서요")) is none
+}
+
+// Every word of up to five letters from a, b and c.
+fn small_words() -> List<Text> {
+  var words: List<Text> = [""], at = 0
+  while words[at].size < 5 {
+    for letter in ["a", "b", "c"] { words.push("{words[at]}{letter}") }
+    at += 1
+  }
+
+  words
+}
+
+test "one edit is what trying every edit gives" {
+  words = small_words()
+  for word in words {
+    var edited = Set<Text>()
+    for at in 0..=word.size {
+      for letter in ["a", "b", "c"] { edited.add("{word[..at]}{letter}{word[at..]}") }
+    }
+
+    for at in 0..word.size {
+      for letter in ["", "a", "b", "c"] { edited.add("{word[..at]}{letter}{word[at + 1..]}") }
+    }
+
+    for at in 1..word.size {
+      edited.add("{word[..at - 1]}{word[at..at + 1]}{word[at - 1..at]}{word[at + 1..]}")
+    }
+
+    expect words.all(other => is_one_edit(word, other) == (other != word and edited.has(other)))
+  }
+}
