@@ -1,0 +1,58 @@
+// The learner's cards, and the words that are on them.
+import csv
+import ./answer { Answer }
+import ./notation
+
+pub data Card { id: Text, prompt: Text, answer: Answer }
+
+// `cards` is by id, in the file's order. `owners` gives the first card that has each word.
+pub type Deck { pub readonly cards: Map<Text, Card> = Map(), owners: Map<Text, Text> = Map() }
+  // No word of any card is missing from the index.
+  claim every _, card in @cards {
+    every word in card.answer.words() { @owners.has(word.text) }
+  }
+
+pub spec fn is_in_deck(deck: Deck, text: Str) -> Bool {
+  any _, card in deck.cards {
+    any word in card.answer.words() { word.text == text }
+  }
+}
+
+// Returns the id of the first card that has this word anywhere in its answer.
+pub fn Deck.card_with(self, word: Str) -> Str? {
+  claim if is_in_deck(self, word) { result is not none }
+
+  @owners.get(word)
+}
+
+fn Deck.add(edit self, take card: Card) {
+  for word in card.answer.words() { _ = @owners.get_or_insert(word.text, card.id) }
+  @cards[card.id] = card
+}
+
+pub data InvalidCard { line: Size, reason: Text }
+
+InvalidCard is Shown {
+  fn text(self) -> Text { "line {@line}: {@reason}" }
+}
+
+data Row { id: Text, prompt: Text, answer: Text }
+
+Row is csv.Csv
+
+pub fn read(text: Str) -> Deck {
+  var deck = Deck {}, reader = csv.named_reader(text, ',')
+  while reader.next() {
+    row = reader.decode<Row>(csv.RecordOptions { trim_cells: true })
+    line = reader.line
+    if row.id.is_empty() { fail InvalidCard { line, reason: "the card has no id" } }
+    if deck.cards.has(row.id) {
+      fail InvalidCard { line, reason: "an earlier card has the id {row.id}" }
+    }
+
+    answer = notation.parse(row.answer) catch e { fail InvalidCard { line, reason: e.message } }
+    deck.add(Card { id: row.id, prompt: row.prompt, answer })
+  }
+
+  deck
+}
