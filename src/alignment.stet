@@ -1,0 +1,112 @@
+// Lines typed words up with the closest of the answers that a card allows.
+import ./answer { Answer, Phrase, Slot }
+
+pub type Step =
+  | paired(typed: Text, meant: Text)
+  | joined(first: Text, second: Text)  // two of the card's words, typed with no space between
+  | missing(meant: Text)
+  | extra(typed: Text)
+
+pub fn Step.typed_words(self) -> List<Text> {
+  match self {
+    :paired(typed, _) | :extra(typed) => [typed]
+    :joined(first, second) => [first + second]
+    :missing(_) => []
+  }
+}
+
+pub fn Step.meant_words(self) -> List<Text> {
+  match self {
+    :paired(_, meant) | :missing(meant) => [meant]
+    :joined(first, second) => [first, second]
+    :extra(_) => []
+  }
+}
+
+// These are compared in order, so that any number of slips costs less than one mistake.
+pub data Cost { mistakes: Int = 0, slips: Int = 0 }
+
+Cost is Ordered
+
+fn Cost.plus(self, other: Cost) -> Cost {
+  Cost { mistakes: @mistakes + other.mistakes, slips: @slips + other.slips }
+}
+
+// A series of steps, held from its end so that paths can share their beginnings.
+type Trail = start | after(earlier: Frozen<Trail>, step: Step)
+type Path { cost: Cost, trail: Frozen<Trail> }
+
+fn Path.then(self, take step: Step, cost_of: fn(Step) -> Cost) -> Path {
+  Path { cost: @cost.plus(cost_of(step)), trail: Frozen.of(Trail.after(@trail, step)) }
+}
+
+fn Path.steps(self) -> List<Step> {
+  var steps = List<Step>(), trail = @trail
+  while trail is :after(earlier, step) {
+    steps.push(step)
+    trail = earlier
+  }
+
+  steps.reversed()
+}
+
+// A tie goes to the first, so that a learner is shown the wording that the card gives first.
+fn cheaper(take first: Path, take second: Path) -> Path {
+  if second.cost < first.cost { second } else { first }
+}
+
+// Returns the cheapest steps from the typed words to an allowed answer. It joins no words.
+pub fn closest(answer: Answer, typed: [Text], cost_of: fn(Step) -> Cost) -> List<Step> {
+  paths = answer.phrases.map(phrase => cheapest_path(phrase, typed, cost_of))
+  best = paths.min_by(path => path.cost) else panic("an answer has a phrase")
+  best.steps()
+}
+
+fn cheapest_path(phrase: Phrase, typed: [Text], cost_of: fn(Step) -> Cost) -> Path {
+  // row[n] is the cheapest path that covers the groups so far and the first n typed words.
+  var row: List<Path> = [Path { cost: Cost {}, trail: Frozen.of(Trail.start) }]
+  for n, word in typed { row.push(row[n].then(:extra(word), cost_of)) }
+
+  for group in phrase.groups {
+    var filled = copy row
+    for slot in group.slots { filled = fill_slot(filled, slot, typed, cost_of) }
+    row = if group.is_optional {
+      List.filled_by(row.size, n => cheaper(row[n], filled[n]))
+    } else {
+      filled
+    }
+  }
+
+  row[typed.size]
+}
+
+// Returns the row that follows this one, when the paths cover one more slot.
+fn fill_slot(row: [Path], slot: Slot, typed: [Text], cost_of: fn(Step) -> Cost) -> List<Path> {
+  missing = Step.missing(slot.words[0].text)
+  var next: List<Path> = [row[0].then(missing, cost_of)]
+  for n, word in typed {
+    var options = slot.words.map(meant => row[n].then(:paired(word, meant.text), cost_of))
+    options.push(row[n + 1].then(missing, cost_of))
+    options.push(next[n].then(:extra(word), cost_of))
+    next.push(options.min_by(path => path.cost) else panic("there are options"))
+  }
+
+  next
+}
+
+// Returns each way to get an allowed answer by putting one space into the typed words.
+pub fn with_space_restored(answer: Answer, typed: [Text]) -> List<List<Step>> {
+  known = Set.of(answer.words().map(word => copy word.text))
+  var found = List<List<Step>>()
+  for at, word in typed {
+    for first in known {
+      second = word.strip_prefix(first) else continue
+      if not known.has(second) { continue }
+      var steps = typed.map(same => Step.paired(same, same))
+      steps[at] = :joined(first, second)
+      if answer.allows(steps.flat_map(step => step.meant_words())) { found.push(steps) }
+    }
+  }
+
+  found
+}
