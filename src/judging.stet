@@ -1,0 +1,76 @@
+// Decides whether one step of an alignment is right, a slip or a real mistake.
+import ./alignment { Step }
+import ./answer { Word }
+import ./deck { Deck, is_in_deck }
+import ./keyboard { Keyboard }
+import ./slips { Slip, find_slip, is_one_edit }
+
+pub type Mistake = wrong_ending | other_word(card: Text) | wrong_word | missing_word | extra_word
+pub type Finding = right | slip(Slip) | missing_space | mistake(Mistake)
+
+// Any difference has to be clear of a protected ending from both sides: the typed word has that
+// ending, and goes wrong before its stem is over. So "comio" has the wrong ending for com[o].
+pub spec fn respects_ending(word: Word, typed: Str) -> Bool {
+  word.stem_size == word.text.size
+    or (typed.bytes.ends_with(word.text.bytes[word.stem_size..])
+      and not typed.bytes.starts_with(word.text.bytes[..word.stem_size]))
+}
+
+// What has to be true of a mistyped word before it's let off. It has to respect the ending of each
+// word on the card that it might be a slip for, and not just the one that it was lined up with.
+pub spec fn is_excusable(deck: Deck, card_words: [Word], typed: Str) -> Bool {
+  not is_in_deck(deck, typed) and every word in card_words {
+    if is_one_edit(word.text, typed) { respects_ending(word, typed) }
+  }
+}
+
+// `card_words` is every word of the card that's being answered.
+pub fn judge(deck: Deck, card_words: [Word], keyboard: Keyboard, step: Step) -> Finding {
+  claim if result is not :mistake(_) {
+    match step {
+      :paired(typed, meant) => {
+        typed == meant or (is_one_edit(meant, typed) and is_excusable(deck, card_words, typed))
+      }
+      :joined(first, second) => is_excusable(deck, card_words, first + second)
+      :missing(_) | :extra(_) => false
+    }
+  }
+
+  match step {
+    :paired(typed, meant) if typed == meant => :right
+    :paired(typed, meant) => match find_slip(keyboard, meant, typed) {
+      some(slip) => objection(deck, card_words, typed) else :slip(slip)
+      none => :mistake(name_mistake(deck, card_words, typed, meant))
+    }
+    :joined(first, second) => objection(deck, card_words, first + second) else :missing_space
+    :missing(_) => :mistake(:missing_word)
+    :extra(_) => :mistake(:extra_word)
+  }
+}
+
+// Returns why this word can't be let off, however much it looks like a slip.
+fn objection(deck: Deck, card_words: [Word], typed: Str) -> Finding? {
+  claim if result is none { is_excusable(deck, card_words, typed) }
+
+  if card_words.any(word => changes_ending(word, typed) and is_one_edit(word.text, typed)) {
+    return :mistake(:wrong_ending)
+  }
+
+  :mistake(:other_word(try deck.card_with(typed)))
+}
+
+fn changes_ending(word: Word, typed: Str) -> Bool {
+  not word.ending().is_empty()
+    and (typed.bytes.starts_with(word.stem()) or not typed.bytes.ends_with(word.ending()))
+}
+
+// Chooses the most helpful name for a difference that's already known to be a mistake.
+fn name_mistake(deck: Deck, card_words: [Word], typed: Str, meant: Str) -> Mistake {
+  has_only_the_stem = card_words.any(word => {
+    word.text == meant and 0 < word.stem_size < meant.size and typed.bytes.starts_with(word.stem())
+  })
+
+  if has_only_the_stem { return :wrong_ending }
+  if card_words.any(word => word.text == typed) { return :wrong_word }
+  if deck.card_with(typed) is some(card) { :other_word(card) } else { :wrong_word }
+}

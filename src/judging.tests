@@ -1,0 +1,46 @@
+// Judges a step on a card with this answer, in a deck that also has "pero" and "sino".
+fn judged(answer: Str, step: Step) -> Finding {
+  cards = deck.read("id,prompt,answer\nbut,,pero; sino\nasked,,{answer}\n")
+  card = cards.cards.get("asked") else panic("the card is missing")
+  judge(cards, card.answer.words(), :qwerty, step)
+}
+
+test "a slip in the stem is let off" {
+  expect judged("habl[o]", :paired("hablo", "hablo")) == :right
+  expect judged("habl[o]", :paired("habko", "hablo")) == :slip(:near_key)
+  expect judged("habl[o]", :paired("hbalo", "hablo")) == :slip(:swapped)
+}
+
+test "the same slips are let off in an ending only if it isn't protected" {
+  step = Step.paired(each("hablp", "habló", "habl", "habol", "habloo", "hablio"), "hablo")
+  expect judged("hablo", step) is :slip(_)
+  expect judged("habl[o]", step) == :mistake(:wrong_ending)
+}
+
+test "a difference that could be on either side of the bracket counts as in the ending" {
+  expect judged("cré[ée]", :paired("crée", "créée")) == :mistake(:wrong_ending)
+  expect judged("habl[o]", :paired("habllo", "hablo")) == :mistake(:wrong_ending)
+}
+
+test "an ending that's protected once is protected all over the card" {
+  expect judged("habl[o]; yo hablo", :paired("hablp", "hablo")) == :mistake(:wrong_ending)
+  expect judged("bonit[o]/bonita", :paired("bonit", "bonita")) == :mistake(:wrong_ending)
+}
+
+test "a word that's all ending allows no slip" {
+  expect judged("[estoy]", :paired("wstoy", "estoy")) == :mistake(:wrong_ending)
+}
+
+test "a word from the deck isn't a slip" {
+  expect judged("perro", :paired("prro", "perro")) == :slip(:dropped_letter)
+  expect judged("perro", :paired("pero", "perro")) == :mistake(:other_word("but"))
+  expect judged("si tu", :joined("si", "tu")) == :missing_space
+  expect judged("si no", :joined("si", "no")) == :mistake(:other_word("but"))
+}
+
+test "a mistake is named" {
+  expect judged("habl[o]", :paired("hablamos", "hablo")) == :mistake(:wrong_ending)
+  expect judged("habl[o]", :paired("digo", "hablo")) == :mistake(:wrong_word)
+  expect judged("habl[o]", :paired("sino", "hablo")) == :mistake(:other_word("but"))
+  expect judged("coche rojo", :paired("rojo", "coche")) == :mistake(:wrong_word)
+}
