@@ -24,17 +24,19 @@ pub spec fn is_excusable(deck: Deck, card_words: [Word], typed: Str) -> Bool {
   }
 }
 
+pub spec fn is_harmless(deck: Deck, card_words: [Word], step: Step) -> Bool {
+  match step {
+    :paired(typed, meant) => {
+      typed == meant or (is_one_edit(meant, typed) and is_excusable(deck, card_words, typed))
+    }
+    :joined(first, second) => is_excusable(deck, card_words, first + second)
+    :missing(_) | :extra(_) => false
+  }
+}
+
 // `card_words` is every word of the card that's being answered.
 pub fn judge(deck: Deck, card_words: [Word], keyboard: Keyboard, step: Step) -> Finding {
-  claim if result is not :mistake(_) {
-    match step {
-      :paired(typed, meant) => {
-        typed == meant or (is_one_edit(meant, typed) and is_excusable(deck, card_words, typed))
-      }
-      :joined(first, second) => is_excusable(deck, card_words, first + second)
-      :missing(_) | :extra(_) => false
-    }
-  }
+  claim if result is not :mistake(_) { is_harmless(deck, card_words, step) }
 
   match step {
     :paired(typed, meant) if typed == meant => :right
