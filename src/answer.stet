@@ -25,6 +25,14 @@ pub fn Answer.in_full(self) -> Text {
 
 // Returns every word that appears anywhere in the answer.
 pub fn Answer.words(self) -> List<Word> {
+  claim every phrase in @phrases {
+    every group in phrase.groups {
+      every slot in group.slots {
+        every word in slot.words { result.has(word) }
+      }
+    }
+  }
+
   @phrases.flat_map(phrase => {
     phrase.groups.flat_map(group => group.slots.flat_map(slot => copy slot.words))
   })
@@ -85,4 +93,42 @@ fn Group.is_filled_by(self, typed: [Text]) -> Bool {
   }
 
   true
+}
+
+pub spec fn is_on_card(answer: Answer, text: Str) -> Bool {
+  any phrase in answer.phrases { is_in_groups(phrase.groups, text) }
+}
+
+pub proof fn allowed_words_are_on_card(answer: Answer, typed: [Text]) {
+  claim if is_allowed(answer, typed) {
+    every text in typed { is_on_card(answer, text) }
+  }
+
+  prove every phrase in answer.phrases {
+    if spells_out(phrase.groups, typed) {
+      every text in typed { is_in_groups(phrase.groups, text) }
+    }
+  } by {
+    spelled_words_are_in_groups(phrase.groups, typed)
+  }
+}
+
+spec fn is_in_groups(groups: [Group], text: Str) -> Bool {
+  any group in groups {
+    any slot in group.slots {
+      any word in slot.words { word.text == text }
+    }
+  }
+}
+
+proof fn spelled_words_are_in_groups(groups: [Group], typed: [Text]) {
+  claim if spells_out(groups, typed) {
+    every text in typed { is_in_groups(groups, text) }
+  }
+
+  last = groups.last() else return
+  earlier = groups[..groups.size - 1]
+  start = typed.size - last.slots.size
+  spelled_words_are_in_groups(earlier, typed)
+  if start >= 0 { spelled_words_are_in_groups(earlier, typed[..start]) }
 }

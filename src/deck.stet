@@ -1,6 +1,6 @@
 // The learner's cards, and the words that are on them.
 import csv
-import ./answer { Answer }
+import ./answer { Answer, is_on_card }
 import ./notation
 
 pub data Card { id: Text, prompt: Text, answer: Answer }
@@ -8,15 +8,15 @@ pub data Card { id: Text, prompt: Text, answer: Answer }
 // `cards` is by id, in the file's order. `owners` gives the first card that has each word.
 pub type Deck { pub readonly cards: Map<Text, Card> = Map(), owners: Map<Text, Text> = Map() }
   // No word of any card is missing from the index.
-  claim every _, card in @cards {
-    every word in card.answer.words() { @owners.has(word.text) }
+  claim every word: Text {
+    if is_on_a_card(@cards, word) { @owners.has(word) }
   }
 
-pub spec fn is_in_deck(deck: Deck, text: Str) -> Bool {
-  any _, card in deck.cards {
-    any word in card.answer.words() { word.text == text }
-  }
+spec fn is_on_a_card(cards: Map<Text, Card>, text: Str) -> Bool {
+  any _, card in cards { is_on_card(card.answer, text) }
 }
+
+pub spec fn is_in_deck(deck: Deck, text: Str) -> Bool { is_on_a_card(deck.cards, text) }
 
 // Returns the id of the first card that has this word anywhere in its answer.
 pub fn Deck.card_with(self, word: Str) -> Str? {

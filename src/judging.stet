@@ -19,7 +19,7 @@ pub spec fn respects_ending(word: Word, typed: Str) -> Bool {
 // What has to be true of a mistyped word before it's let off. It has to respect the ending of each
 // word on the card that it might be a slip for, and not just the one that it was lined up with.
 pub spec fn is_excusable(deck: Deck, card_words: [Word], typed: Str) -> Bool {
-  not is_in_deck(deck, typed) and every word in card_words {
+  typed.size <= Size.max_items() and not is_in_deck(deck, typed) and every word in card_words {
     if is_one_edit(word.text, typed) { respects_ending(word, typed) }
   }
 }

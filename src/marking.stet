@@ -1,8 +1,8 @@
 // Marks a typed answer as correct, a typo or wrong.
 import ./alignment { Cost, Step }
-import ./answer { Answer, is_allowed }
-import ./deck { Deck }
-import ./judging { Finding, is_harmless, judge }
+import ./answer { Answer, Word, allowed_words_are_on_card, is_allowed, is_on_card }
+import ./deck { Deck, is_in_deck }
+import ./judging { Finding, is_excusable, is_harmless, judge }
 import ./keyboard { Keyboard }
 import ./slips { is_one_edit }
 
@@ -74,4 +74,42 @@ fn mark_steps(
     verdict: if notes.any(note => note.finding is :mistake(_)) { :wrong } else { :typo },
     notes,
   }
+}
+
+// The harms, however the words were lined up.
+pub proof fn a_typo_does_no_harm(deck: Deck, answer: Answer, keyboard: Keyboard, typed: [Text]) {
+  require mark(deck, answer, keyboard, typed).verdict == :typo
+
+  // It isn't the answer to any card.
+  claim every _, card in deck.cards { not is_allowed(card.answer, typed) }
+
+  // It has no word that's from another card, or that's one edit into a protected ending.
+  claim every word in typed {
+    is_on_card(answer, word) or is_excusable(deck, answer.words(), word)
+  }
+
+  notes = mark(deck, answer, keyboard, typed).notes
+  harmless_changes_are_excusable(deck, answer.words(), notes)
+  allowed_words_are_on_card(answer, notes.flat_map(note => note.step.meant_words()))
+  prove any word in typed { not is_in_deck(deck, word) }
+  prove every _, card in deck.cards { not is_allowed(card.answer, typed) } by {
+    allowed_words_are_on_card(card.answer, typed)
+  }
+}
+
+proof fn harmless_changes_are_excusable(deck: Deck, words: [Word], notes: [Note]) {
+  require every note in notes { is_harmless(deck, words, note.step) }
+
+  spec typed = notes.flat_map(note => note.step.typed_words())
+  spec meant = notes.flat_map(note => note.step.meant_words())
+  claim every word in typed { meant.has(word) or is_excusable(deck, words, word) }
+  claim typed == meant or any word in typed { not is_in_deck(deck, word) }
+
+  last = notes.last() else return
+  earlier = notes[..notes.size - 1]
+  harmless_changes_are_excusable(deck, words, earlier)
+  prove typed == earlier.flat_map(note => note.step.typed_words()) + last.step.typed_words()
+  prove meant == earlier.flat_map(note => note.step.meant_words()) + last.step.meant_words()
+  prove last.step.typed_words() == last.step.meant_words()
+    or any word in last.step.typed_words() { not is_in_deck(deck, word) }
 }
