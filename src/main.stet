@@ -1,13 +1,17 @@
 // vocab mark DECK CARD ANSWER...
+// vocab remark DECK ATTEMPTS
 //
 // Marks typed vocabulary answers, and tells thumb slips from real mistakes.
 import cli
 import io
 import system
 import ./deck { Deck }
+import ./history { Attempt }
 import ./keyboard { Keyboard }
 import ./marking
 import ./old_check
+import ./progress { Streak }
+import ./report
 import ./wording
 
 // Marks typed vocabulary answers, and tells thumb slips from real mistakes.
@@ -18,8 +22,14 @@ data Options {
 
 type Command =
   | mark(deck: cli.File, card: Text, answer: List<Text>)  // mark one answer
+  | remark(deck: cli.File, attempts: cli.File, Remark)    // compare old marks with new ones
+
+data Remark {
+  streak: Streak = 3,  // a card is learned if its last N attempts passed
+}
 
 Options is cli.Cli { keyboard as "-k --keyboard", command as "COMMAND" }
+Remark is cli.Cli { streak as "--streak N" }
 
 const wrong_answer: u8 = 1
 const bad_input: u8 = 2
@@ -38,6 +48,11 @@ fn read_deck(file: cli.File) -> Deck {
   deck.read(text) catch e { fail BadInput { message: "{file}: {e}" } }
 }
 
+fn read_attempts(file: cli.File) -> List<Attempt> {
+  text = read_text(file)
+  history.read(text) catch e { fail BadInput { message: "{file}: {e}" } }
+}
+
 fn mark_answer(file: cli.File, id: Str, typed: Str, keyboard: Keyboard) -> Outcome {
   cards = read_deck(file)
   card = cards.cards.get(id) else fail BadInput { message: "{file}: no card has the id {id}" }
@@ -51,6 +66,11 @@ fn mark_answer(file: cli.File, id: Str, typed: Str, keyboard: Keyboard) -> Outco
 fn run(options: Options) -> Outcome {
   match options.command {
     :mark(file, id, words) => mark_answer(file, id, words.join(" "), options.keyboard)
+    :remark(deck_file, attempts_file, remark) => {
+      cards = read_deck(deck_file)
+      remarked = history.remark(cards, options.keyboard, read_attempts(attempts_file))
+      Outcome { output: report.comparison(cards, remarked, remark.streak) }
+    }
   }
 }
 

@@ -1,5 +1,5 @@
 // These tests run the real main, and the real Python module, on a simulated machine.
-import server/scenarios { CommandResult, run_command, write_file }
+import server/scenarios { CommandResult, read_file, run_command, write_file }
 
 const deck_file = """
   id,prompt,answer
@@ -68,5 +68,85 @@ test "bad input is refused, and says where" with scenarios {
     expect run_command("mark deck cat gato") == refused("deck: no card has the id cat")
     write_file("bad", "id,prompt,answer\ndog,,perro/\n")
     expect run_command("mark bad dog perro") == refused("bad: line 2: a / goes between two words")
+  })
+}
+
+const attempts_file = """
+  date,card,typed
+  2026-11-02,dog,el perro
+  2026-11-02,but,preo
+  2026-11-03,dog,el pero
+  2026-11-03,but,pero
+  2026-11-04,dog,el pwrro
+  2026-11-04,but,pero
+  2026-11-04,speak,hablo castellano
+  2026-11-05,speak,yo habla español
+  2026-11-05,cat,gato
+
+  """
+
+test "saved attempts are marked again, and compared" with scenarios {
+  with_tool(() => {
+    write_file("attempts", attempts_file)
+    expect run_command("remark deck attempts") == passed("""
+      Attempts marked again: 8
+                       correct  typo  wrong
+        passed before        3     1      2
+        failed before        1     1      0
+
+      Left out, as the card isn't in the deck: 1
+        date        card  typed
+        2026-11-05  cat   gato
+
+      Failed before, but pass now: 2
+        date        card   typed             why
+        2026-11-02  but    preo              preo for pero (two letters swapped)
+        2026-11-04  speak  hablo castellano  the card allows it
+
+      Passed before, but wrong: 2
+        date        card   typed             why
+        2026-11-03  dog    el pero           pero for perro (a word from the card "but")
+        2026-11-05  speak  yo habla español  habla for hablo (wrong ending)
+
+      Learned after all: 1
+        card  prompt  answer
+        but   but     pero
+
+      Wrongly counted as learned: 1
+        card  prompt   answer    you typed
+        dog   the dog  el perro  el pero
+
+      """)
+    expect read_file("deck") == deck_file and read_file("attempts") == attempts_file
+  })
+}
+
+test "the streak can be chosen" with scenarios {
+  with_tool(() => {
+    write_file("attempts", attempts_file)
+    expect run_command("remark deck attempts --streak 1").stdout.ends_with("""
+      Wrongly counted as learned: 1
+        card   prompt           answer            you typed
+        speak  I speak Spanish  yo hablo español  yo habla español
+
+      """)
+    expect run_command("remark deck attempts --streak 4").stdout.ends_with("learned: none\n")
+    expect run_command("remark deck attempts --streak 0").exit_code == 2
+  })
+}
+
+test "a bad attempt stops the report" with scenarios {
+  with_tool(() => {
+    write_file("attempts", "{attempts_file}yesterday,dog,perro\n")
+    result = run_command("remark deck attempts")
+    expect result.exit_code == 2 and result.stdout == "" and result.stderr.contains("line 11")
+  })
+}
+
+test "control characters in a file don't reach the terminal" with scenarios {
+  with_tool(() => {
+    write_file("attempts", "date,card,typed,mark\n2026-11-02,dog,\u{1b}cperro,pass\n")
+    report = run_command("remark deck attempts").stdout
+    expect report.contains("cperro") and not report.contains("\u{1b}")
   })
 }

@@ -1,0 +1,98 @@
+// Compares the old marks with the new ones, for the learner to read.
+import unicode
+import ./deck { Deck }
+import ./history { Attempt, History, Remarked }
+import ./marking { Verdict }
+import ./progress { Standing, Streak }
+import ./wording
+
+// What matters most comes last, where it's still on the screen.
+pub fn comparison(deck: Deck, history: History, streak: Streak) -> Text {
+  attempts = history.remarked
+  standings = progress.standings(attempts, streak)
+  sections = [
+    totals(attempts),
+    unmarked(history.unmarked),
+    changed(
+      "Failed before, but pass now",
+      attempts.filter(a => a.passes_now() and not a.passed_before),
+    ),
+    changed(
+      "Passed before, but wrong",
+      attempts.filter(a => a.passed_before and not a.passes_now()),
+    ),
+    learned_after_all(deck, standings.filter(card => card.is_learned_after_all())),
+    wrongly_learned(deck, standings.filter(card => card.is_wrongly_learned())),
+  ]
+
+  sections.filter(text => not text.is_empty()).join("\n")
+}
+
+fn totals(attempts: [Remarked]) -> Text {
+  var rows: List<List<Text>> = [["", "correct", "typo", "wrong"]]
+  for passed in [true, false] {
+    var row: List<Text> = [if passed { "passed before" } else { "failed before" }]
+    for verdict in Verdict.all {
+      row.push("{attempts.count(a => a.passed_before == passed and a.mark.verdict == verdict)}")
+    }
+
+    rows.push(row)
+  }
+
+  "Attempts marked again: {attempts.size}\n"
+    + indented(unicode.format_table(rows, [:left, :right, :right, :right]))
+}
+
+fn unmarked(attempts: [Attempt]) -> Text {
+  if attempts.is_empty() { return "" }
+  section(
+    "Left out, as the card isn't in the deck",
+    ["date", "card", "typed"],
+    attempts.map(attempt => attempt_cells(attempt)),
+  )
+}
+
+fn changed(title: Str, attempts: [Remarked]) -> Text {
+  section(title, ["date", "card", "typed", "why"], attempts.map(each => {
+    why = if each.mark.verdict == :correct {
+      "the card allows it"
+    } else {
+      wording.remarks(each.mark).join("; ")
+    }
+
+    attempt_cells(each.attempt) + [why]
+  }))
+}
+
+fn learned_after_all(deck: Deck, standings: [Standing]) -> Text {
+  section(
+    "Learned after all",
+    ["card", "prompt", "answer"],
+    standings.map(standing => card_cells(deck, standing.card)),
+  )
+}
+
+fn wrongly_learned(deck: Deck, standings: [Standing]) -> Text {
+  section(
+    "Wrongly counted as learned",
+    ["card", "prompt", "answer", "you typed"],
+    standings.map(standing => {
+      mistakes = standing.latest.filter(each => not each.passes_now())
+      card_cells(deck, standing.card) + [mistakes.map(each => each.attempt.typed[..]).join("; ")]
+    }),
+  )
+}
+
+fn attempt_cells(attempt: Attempt) -> List<Text> { ["{attempt.date}", attempt.card, attempt.typed] }
+
+fn card_cells(deck: Deck, id: Str) -> List<Text> {
+  card = deck.cards.get(id) else panic("only attempts at the deck's cards are marked")
+  [card.id, card.prompt, card.answer.in_full()]
+}
+
+fn section(title: Str, take heading: List<Text>, take rows: List<List<Text>>) -> Text {
+  if rows.is_empty() { return "{title}: none\n" }
+  "{title}: {rows.size}\n" + indented(unicode.format_table([heading] + rows, []))
+}
+
+fn indented(text: Str) -> Text { text.lines().map(line => "  {line}\n").join("") }
