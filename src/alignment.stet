@@ -96,7 +96,10 @@ fn fill_slot(row: [Path], slot: Slot, typed: [Text], cost_of: fn(Step) -> Cost) 
 
 // Returns each way to get an allowed answer by putting one space into the typed words.
 pub fn with_space_restored(answer: Answer, typed: [Text]) -> List<List<Step>> {
-  known = Set.of(answer.words().map(word => copy word.text))
+  words = answer.words()
+  if typed.size >= words.size { return [] }  // It's too long already, and might be very long.
+
+  known = Set.of(words.map(word => copy word.text))
   var found = List<List<Step>>()
   for at, word in typed {
     for first in known {

@@ -38,6 +38,7 @@ test "a missing space is found only where the card has one" {
     == [[:joined("el", "coche"), :paired("rojo", "rojo")]]
   expect with_space_restored(answer, ["rojocoche"]).is_empty()
   expect with_space_restored(answer, ["elcocherojo"]).is_empty()
+  expect with_space_restored(answer, ["el", "elcoche", "rojo"]).is_empty()
 }
 
 type Letter = a | b | c | d
