@@ -71,7 +71,6 @@ fn Phrase.allows(self, typed: [Text]) -> Bool {
   // reached[n] says whether the groups so far can spell out the first n typed words.
   var reached = List.filled_by(typed.size + 1, n => n == 0)
   for done, group in @groups {
-    invariant reached.size == typed.size + 1
     invariant every n in 0..=typed.size { reached[n] == spells_out(@groups[..done], typed[..n]) }
 
     reached = List.filled_by(typed.size + 1, n => {

@@ -91,6 +91,8 @@ pub proof fn a_typo_does_no_harm(deck: Deck, answer: Answer, keyboard: Keyboard,
   notes = mark(deck, answer, keyboard, typed).notes
   harmless_changes_are_excusable(deck, answer.words(), notes)
   allowed_words_are_on_card(answer, notes.flat_map(note => note.step.meant_words()))
+
+  // Some word was changed, so it isn't in the deck, and no card's answer has such a word.
   prove any word in typed { not is_in_deck(deck, word) }
   prove every _, card in deck.cards { not is_allowed(card.answer, typed) } by {
     allowed_words_are_on_card(card.answer, typed)
