@@ -14,3 +14,15 @@ SPEC.md is a brief, so these were decided here.
 4. If my thumb only slipped, I'm not failed.
 5. A word is listed as wrongly learned exactly when the old marks say that I've learned it and the new ones don't.
 6. My deck and my saved attempts are never changed.
+
+## Other rules
+- A slip that could be on either side of an ending's bracket counts as in the ending, so "comio" and "commo" are both wrong for `com[o]`.
+- An ending that's protected in one place on a card is protected wherever that word is on the card.
+- Digits, and letters that the chosen keyboard doesn't have, are never slips.
+- An extra space inside a word is a mistake.
+- An empty answer is wrong, and a card whose words are all optional is refused.
+- Letters can't be optional: `amigo(s)` is refused, with advice to write `amigo/amigos`.
+- Attempts go by date, and those on one day by their order in the file.
+- An attempt at a card that isn't in the deck is listed as left out, and counts for nothing.
+- Any other bad row, or a repeated card id, stops the command with the file and line, and no report is printed.
+- Attempts are marked against today's deck, so adding a card can turn an old typo into a wrong answer.
