@@ -15,7 +15,9 @@ data Key { row: Int, across: Int }
 
 // Returns the letter whose key is held down to get this one. Most letters are their own.
 pub fn base_letter(letter: Char) -> Char {
-  match letter {
+  // The accent comes off first, since ǣ leaves æ, which is itself held down for.
+  bare = unicode.nfd("{letter}").char_list()[0]
+  match bare {
     'ß' => 's'
     'æ' => 'a'
     'ø' | 'œ' => 'o'
@@ -23,7 +25,7 @@ pub fn base_letter(letter: Char) -> Char {
     'đ' => 'd'
     'ı' => 'i'
     'ъ' => 'ь'
-    else => unicode.nfd("{letter}").char_list()[0]
+    else => bare
   }
 }
 

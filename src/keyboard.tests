@@ -1,3 +1,5 @@
+import ./keys
+
 fn near(keyboard: Keyboard, letter: Char) -> Text {
   others = keyboard.rows.char_list().filter(c => c != letter and keyboard.are_near(letter, c))
   others.map(c => "{c}").join("")
@@ -9,6 +11,40 @@ test "the keys around a key are near it" {
   expect near(:qwerty, 'o') == "ipkl"
   expect near(:azerty, 'a') == "zqs"
   expect near(:russian, 'ф') == "йцыя"
+}
+
+test "every key of every keyboard has just the neighbors that are listed for it" {
+  keyboard = each(Keyboard.all)
+  neighbors = keys.neighbors(keyboard)
+  expect keyboard.rows.replace(" ", "").char_list() == neighbors.keys()
+  for key, around in neighbors {
+    expect keyboard.can_type(key) and keyboard.are_near(key, key)
+    expect (key, near(keyboard, key).char_list()) == (key, around)
+  }
+}
+
+test "every accented letter has its base letter" {
+  for (base, letters) in keys.entries(keys.held) {
+    expect letters.filter(letter => base_letter(letter) != base) == []
+  }
+}
+
+test "no plain letter is taken for another with an accent" {
+  plain = "abcdefghijklmnopqrstuvwxyzабвгдежзиклмнопрстуфхцчшщыьэюя0123456789'-"
+  expect plain.char_list().map(base_letter) == plain.char_list()
+}
+
+test "every accented letter without a key has the neighbors of its base letter" {
+  keyboard = each(Keyboard.all)
+  neighbors = keys.neighbors(keyboard)
+  for (base, letters) in keys.entries(keys.held) {
+    expected = neighbors.get(base).map(around => around + [base]) else []
+    for letter in letters.filter(letter => not neighbors.has(letter)) {
+      found = neighbors.keys().filter(key => keyboard.are_near(letter, key))
+      expect (letter, found.sorted()) == (letter, expected.sorted())
+      expect keyboard.can_type(letter) == neighbors.has(base)
+    }
+  }
 }
 
 test "an accented letter is on its base letter's key, unless it has its own" {
