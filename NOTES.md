@@ -19,6 +19,8 @@ SPEC.md is a brief, so these were decided here.
 - A slip that could be on either side of an ending's bracket counts as in the ending, so "comio" and "commo" are both wrong for `com[o]`.
 - An ending that's protected in one place on a card is protected wherever that word is on the card.
 - Digits, and letters that the chosen keyboard doesn't have, are never slips.
+- A stress mark, as in соба́ка, is an accent like any other, and doesn't count toward a word's four letters. So is the dot that İ keeps in lower case.
+- ß, æ, ø, œ, ł, đ, ı, й and ъ count as s, a, o, o, l, d, i, и and ь with an accent.
 - An extra space inside a word is a mistake.
 - An empty answer is wrong, and a card whose words are all optional is refused.
 - Letters can't be optional: `amigo(s)` is refused, with advice to write `amigo/amigos`.

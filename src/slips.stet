@@ -38,9 +38,13 @@ pub fn find_slip(keyboard: Keyboard, meant_word: Str, typed_word: Str) -> Slip? 
 
   meant = meant_word.char_list()
   typed = typed_word.char_list()
-  if meant.size < min_word_letters { return none }
+  change = try single_edit(meant, typed)
+  if meant.count(c => not is_accent(c)) < min_word_letters { return none }
 
-  match try single_edit(meant, typed) {
+  match change {
+    :dropped(at) if has_accent_at(keyboard, meant, at) => :accent
+    :added(at) if has_accent_at(keyboard, typed, at) => :accent
+    :replaced(at) if has_accent_at(keyboard, meant, at) and is_accent(typed[at]) => :accent
     :replaced(at) if is_same_letter(keyboard, meant[at], typed[at]) => :accent
     :replaced(at) if keyboard.are_near(meant[at], typed[at]) => :near_key
     :swapped(at) if meant[at..at + 2].all(c => is_spelling(keyboard, c)) => :swapped
@@ -48,6 +52,17 @@ pub fn find_slip(keyboard: Keyboard, meant_word: Str, typed_word: Str) -> Slip? 
     :added(at) if is_brushed(keyboard, typed, at) => :extra_letter
     else => none
   }
+}
+
+// Normalizing joins an accent to its letter only if Unicode has one character for the pair. Others,
+// such as the stress mark in соба́ка, stay characters of their own.
+fn is_accent(c: Char) -> Bool { c is '\u{300}'..='\u{36f}' }
+
+// Says whether this character is an accent, and is on a letter that the keyboard has.
+fn has_accent_at(keyboard: Keyboard, word: [Char], at: Size) -> Bool {
+  is_accent(word[at])
+    and word[..at].last_where(c => not is_accent(c)) is some(letter)
+    and keyboard.can_type(letter)
 }
 
 fn is_same_letter(keyboard: Keyboard, a: Char, b: Char) -> Bool {

@@ -31,6 +31,21 @@ test "digits and syllables are never slips" {
   expect find_slip(:qwerty, "안녕하세요", each("안녕하세", "안녕하서요")) is none
 }
 
+test "an accent that stays a character of its own is still an accent" {
+  expect find_slip(:russian, "соба\u{301}ка", each("собака", "соба\u{300}ка")) == :accent
+  expect find_slip(:russian, "собака", "соба\u{301}ка") == :accent
+  expect find_slip(:qwerty, "i\u{307}zmir", "izmir") == :accent  // This is İzmir in lower case.
+  expect find_slip(:qwerty, "соба\u{301}ка", "собака") is none
+  expect find_slip(:russian, "соба\u{301}ка", each("собажка", "со\u{301}бака", "собпка")) is none
+  expect find_slip(:russian, "собака", "\u{301}собака") is none
+}
+
+test "a word's length is in letters, and not in bytes or accents" {
+  expect find_slip(:russian, "она", "рна") is none
+  expect find_slip(:russian, "она\u{301}", each("рна\u{301}", "она")) is none
+  expect find_slip(:russian, "окно\u{301}", "ркно\u{301}") == :near_key
+}
+
 // Every word of up to five letters from a, b and c.
 fn small_words() -> List<Text> {
   var words: List<Text> = [""], at = 0
