@@ -1,0 +1,220 @@
+// These tests go from a deck's text to the verdict, in real languages and on every keyboard. The
+// program gets words with capitals, punctuation and loose accents, and the model gets them plain.
+import unicode
+import ./deck { Deck }
+import ./keyboard { Keyboard }
+import ./keys
+import ./marking { Verdict }
+import ./model { Entry, Model }
+import ./old_check
+
+// A | comes before a protected ending. Many of the words are one edit apart, and many have a letter
+// of several bytes before or after the |.
+table vocabulary(keyboard: Keyboard) -> Str {
+  :qwerty  => "fal|o fal|ou avó avô irmã irmã|s cora|ção pão żółt|y żółt|ą việt hǣl|an 1984 犬が好|き"
+  :spanish => "habl|o habl|ó hablo |está esta año|s niñ|o niñ|a perro pero él sí si no sino"
+  :qwertz  => "schön schon schön|e größ|er groß|e maße masse für tür tür|en |über zähl|t zahl|t"
+  :azerty  => "cré|é cré|ée cré|e l'eau l'homm|e peut-être œuf|s où ou ça été a |a-t-il côte côté"
+  :russian => "собак|а собак|и соба\u{301}к|а рук|а\u{301} она\u{301} она ёлк|а мойка объём ид|ёт"
+}
+
+fn entries(keyboard: Keyboard) -> List<Entry> {
+  vocabulary(keyboard).words().map(word => {
+    (stem, ending) = word.cut('|')
+    Entry { stem, ending: ending else "" }
+  })
+}
+
+// Ways to write a word that should make no difference.
+table Look   | opening: Str | closing: Str | is_upper: Bool | is_decomposed: Bool {
+  plain      | ""           | ""           | false          | false
+  shouted    | "¡"          | "!"          | true           | false
+  decomposed | ""           | ","          | false          | true
+  asked      | "¿"          | "?"          | true           | true
+  quoted     | "\""         | ".\""        | false          | false
+  typeset    | "«\u{200b}"  | "…»"         | false          | false
+}
+
+fn Look.letters(self, text: Str) -> Text {
+  if self == :typeset { return text.replace("'", "’").replace("-", "\u{2011}") }
+  cased = if @is_upper { unicode.upper(text.replace("ß", "ẞ")) } else { copy text }
+  if @is_decomposed { unicode.nfd(cased) } else { cased }
+}
+
+fn Look.typed(self, word: Str) -> Text { "{@opening}{@letters(word)}{@closing}" }
+
+fn Look.notation(self, word: Entry) -> Text {
+  @typed(if word.ending.is_empty() { word.stem } else { "{word.stem}[{word.ending}]" })
+}
+
+// The cards' ids are their positions.
+fn read_deck(answers: [Text]) -> Deck {
+  var text = "id,prompt,answer\n"
+  for id, answer in answers { text.add("{id},,\"{answer.replace("\"", "\"\"")}\"\n") }
+  deck.read(text)
+}
+
+fn verdict(cards: Deck, id: Int, keyboard: Keyboard, typed: Str) -> Verdict {
+  card = cards.cards.get("{id}") else panic("the card is missing")
+  marking.mark(cards, card.answer, keyboard, old_check.words(typed)).verdict
+}
+
+// Returns the word after each edit that uses a key, one of the language's letters or a stray one.
+fn edits(keyboard: Keyboard, text: Str) -> List<Text> {
+  var letters = Set.of(keys.neighbors(keyboard).keys())
+  letters.extend("éж7\u{300}\u{301}".char_list())
+  for entry in entries(keyboard) { letters.extend(entry.text().char_list()) }
+
+  word = text.char_list()
+  var edited = List<List<Char>>()
+  for at in 0..word.size { edited.push(word[..at] + word[at + 1..]) }
+  for at in 1..word.size {
+    edited.push(word[..at - 1] + [word[at], word[at - 1]] + word[at + 1..])
+  }
+
+  for letter in letters {
+    for at in 0..word.size { edited.push(word[..at] + [letter] + word[at + 1..]) }
+    for at in 0..=word.size { edited.push(word[..at] + [letter] + word[at..]) }
+  }
+
+  edited.map(chars => unicode.nfc(chars.map(c => "{c}").join("")))
+}
+
+test "a word is correct and keeps its ending, however it's written and typed" {
+  keyboard = each(Keyboard.all)
+  for word in entries(keyboard) {
+    for written in Look.all {
+      cards = read_deck([written.notation(word)])
+      read = cards.cards["0"].answer.words()
+      expect read.map(each => (each.stem().utf8_lossy(), each.ending().utf8_lossy()))
+        == [(word.stem, word.ending)]
+      for look in Look.all {
+        expect verdict(cards, 0, keyboard, look.typed(word.text())) == :correct
+      }
+    }
+  }
+}
+
+test "another card's word is wrong, however it's written and typed" {
+  keyboard = each(Keyboard.all)
+  words = entries(keyboard)
+  for at, written in Look.all {
+    look = Look.all[(at + 1) % Look.all.size]
+    cards = read_deck(words.map(word => written.notation(word)))
+    for id, word in words {
+      for other in words.filter(other => other.text() != word.text()) {
+        expect verdict(cards, id, keyboard, look.typed(other.text())) == :wrong
+      }
+    }
+  }
+}
+
+test "every single edit of every real word agrees with the model" {
+  set_time_limit(120s)
+  keyboard = each(Keyboard.all)
+  plain = Model(keyboard)
+  for id, word in entries(keyboard) {
+    cards = read_deck([Look.all[id % Look.all.size].notation(word)])
+    for at, edited in edits(keyboard, word.text()) {
+      typed = Look.all[at % Look.all.size].typed(edited)
+      expect (word, typed, verdict(cards, 0, keyboard, typed))
+        == (word, typed, plain.verdict([[word]], [word], [edited]))
+    }
+  }
+}
+
+// ## Whole decks
+
+data Pick { entry: u8, look: Look }
+type Choice = List<Pick> where 1 <= it.size <= 2
+type Run = List<Choice> where it.size <= 2
+data Wording { before: Run, first: Choice, between: Run, rest: Run }
+type Sketch = List<Wording> where 1 <= it.size <= 2
+type Sketches = List<Sketch> where 1 <= it.size <= 4
+
+fn Pick.among(self, words: [Entry]) -> Entry { words[Int(@entry) % words.size] }
+
+// Returns each run of words, and whether it's optional.
+fn Wording.runs(self) -> List<(Run, Bool)> {
+  all: List<(Run, Bool)> = [(@before, true), ([@first], false), (@between, true), (@rest, false)]
+  all.filter(((run, _)) => not run.is_empty())
+}
+
+fn Wording.notation(self, words: [Entry]) -> Text {
+  @runs()
+    .map(((run, is_optional)) => {
+      choices =
+        run.map(choice => choice.map(pick => pick.look.notation(pick.among(words))).join("/"))
+      if is_optional { "({choices.join(" ")})" } else { choices.join(" ") }
+    })
+    .join(" ")
+}
+
+fn Wording.answers(self, words: [Entry]) -> List<List<Entry>> {
+  var answers: List<List<Entry>> = [[]]
+  for (run, is_optional) in @runs() {
+    var longer = copy answers
+    for choice in run {
+      longer = longer.flat_map(start => choice.map(pick => start + [pick.among(words)]))
+    }
+
+    answers = if is_optional { longer + answers } else { longer }
+  }
+
+  answers
+}
+
+type Typing = slipped(u16) | edited(u16) | no_space | left_out | instead(Pick) | exactly
+
+fn type_out(keyboard: Keyboard, word: Entry, typing: Typing) -> Text {
+  match typing {
+    :slipped(n) => {
+      // Many of these land in an ending, or on another word of the deck.
+      plain = Model(keyboard)
+      slips = edits(keyboard, word.text()).filter(edited => plain.is_slip(word, edited))
+      if slips.is_empty() { "{word.text()} " } else { "{slips[Int(n) % slips.size]} " }
+    }
+    :edited(n) => {
+      all = edits(keyboard, word.text())
+      "{all[Int(n) % all.size]} "
+    }
+    :no_space => word.text()
+    :left_out => ""
+    :instead(pick) => "{pick.among(entries(keyboard)).text()} "
+    :exactly => "{word.text()} "
+  }
+}
+
+test "whole decks of real words agree with the model" (
+  keyboard: Keyboard,
+  sketches: Sketches,
+  pick: u8,
+  typings: [Typing; 7],
+  look: Look,
+) {
+  words = entries(keyboard)
+  plain = Model(keyboard)
+  cards = read_deck(sketches.map(sketch => sketch.map(each => each.notation(words)).join(";")))
+  allowed = sketches.map(sketch => sketch.flat_map(each => each.answers(words)))
+  in_deck = words.filter(word => allowed.any(answers => answers.any(answer => answer.has(word))))
+  for id, answers in allowed {
+    meant = answers[Int(pick) % answers.size]
+    exact = meant.map(word => type_out(keyboard, word, :exactly))
+    mistyped = List.filled_by(meant.size, at => type_out(keyboard, meant[at], typings[at]))
+
+    // Most random typings are plainly wrong, so one or two at a time are also tried.
+    var tries = [exact, mistyped].map(pieces => pieces.join(""))
+    for start in 0..meant.size {
+      for end in start + 1..=min(start + 2, meant.size) {
+        tries.push((exact[..start] + mistyped[start..end] + exact[end..]).join(""))
+      }
+    }
+
+    for text in tries {
+      // An apostrophe or a hyphen by itself is punctuation.
+      typed = unicode.nfc(text).words().map(word => copy word).filter(word => word is not "'" | "-")
+      expect (text, verdict(cards, id, keyboard, look.typed(text)))
+        == (text, plain.verdict(answers, in_deck, typed))
+    }
+  }
+}

@@ -1,0 +1,111 @@
+// A plain version of README.md's rules for marking, on any keyboard. It works in letters and never
+// in bytes, and calls nothing of the program's.
+import unicode
+import ./keyboard { Keyboard }
+import ./keys
+import ./marking { Verdict }
+
+// A word, in lower case and without punctuation.
+pub data Entry { stem: Text, ending: Text }
+
+pub fn Entry.text(self) -> Text { "{@stem}{@ending}" }
+
+pub type Model { neighbors: Map<Char, List<Char>>, bases: Map<Char, Char> }
+
+pub fn Model.new(keyboard: Keyboard) -> Model {
+  held = keys.entries(keys.held).flat_map(((base, letters)) => letters.map(each => (each, base)))
+  Model { neighbors: keys.neighbors(keyboard), bases: Map.of_pairs(held) }
+}
+
+fn Model.base(self, letter: Char) -> Char {
+  @bases.get(letter) else unicode.nfd("{letter}").char_list()[0]
+}
+
+fn Model.key(self, letter: Char) -> Char {
+  if @neighbors.has(letter) { letter } else { @base(letter) }
+}
+
+fn Model.has_key(self, letter: Char) -> Bool { @neighbors.has(@key(letter)) }
+
+fn Model.are_near(self, a: Char, b: Char) -> Bool {
+  around = @neighbors.get(@key(a)) else return false
+  @key(a) == @key(b) or around.has(@key(b))
+}
+
+fn is_stress(c: Char) -> Bool { c is '\u{300}' | '\u{301}' }
+
+// One edit to a word. It takes out the letters from `start` up to `end`, and puts others in.
+data Change { start: Size, end: Size, put: List<Char> }
+
+// Returns every single edit that makes the one word into the other.
+fn changes(meant: [Char], typed: [Char]) -> List<Change> {
+  var found = List<Change>()
+  if meant == typed { return found }
+  for start in 0..=meant.size {
+    for (taken, added) in [(0, 1), (1, 0), (1, 1), (2, 2)] {
+      end = start + taken
+      if end > meant.size or meant.size - taken + added != typed.size { continue }
+      put = copy typed[start..start + added]
+      if taken == 2 and put != meant[start..end].reversed() { continue }
+      if meant[..start] == typed[..start] and meant[end..] == typed[start + added..] {
+        found.push(Change { start, end, put })
+      }
+    }
+  }
+
+  found
+}
+
+pub fn Model.is_slip(self, meant: Entry, typed: Str) -> Bool {
+  word = meant.text().char_list()
+  word.count(c => not is_stress(c)) >= 4 and changes(word, typed.char_list()).any(change => {
+    letters_before = word[..change.start].filter(c => not is_stress(c))
+    takes_stress = letters_before.last() is some(letter) and @has_key(letter)
+    taken = word[change.start..change.end]
+    if (taken + change.put).all(is_stress) { return taken.size < 2 and takes_stress }
+    if change.put is [put] {
+      if taken is [was] {
+        return @are_near(was, put) or (@has_key(was) and @base(was) == @base(put))
+      }
+
+      beside = word[..change.start].last_items(1) + word[change.start..].first_items(1)
+      return beside.any(c => @are_near(c, put))
+    }
+
+    taken.all(c => @has_key(c) or c == '\'' or c == '-')
+  })
+}
+
+fn spoils_ending(meant: Entry, typed: Str) -> Bool {
+  bracket = meant.stem.char_count()
+  not meant.ending.is_empty()
+    and changes(meant.text().char_list(), typed.char_list())
+      .any(change => change.end > bracket or change.start == bracket)
+}
+
+// `answers` is all that the card allows, written out, and `deck` is every word of every card.
+pub fn Model.verdict(self, answers: [List<Entry>], deck: [Entry], typed: [Text]) -> Verdict {
+  if answers.any(answer => answer.map(word => word.text()) == typed) { return :correct }
+
+  is_real_mistake = typed.map(text => {
+    deck.any(word => word.text() == text)
+      or answers.any(answer => answer.any(word => spoils_ending(word, text)))
+  })
+
+  for answer in answers {
+    words = answer.map(word => word.text())
+    if words.size == typed.size {
+      differing = List.filled_by(words.size, at => at).filter(at => typed[at] != words[at])
+      if differing.all(at => @is_slip(answer[at], typed[at]) and not is_real_mistake[at]) {
+        return :typo
+      }
+    }
+
+    for at in 1..words.size {
+      joined = words[..at - 1] + [words[at - 1] + words[at]] + words[at + 1..]
+      if joined == typed and not is_real_mistake[at - 1] { return :typo }
+    }
+  }
+
+  :wrong
+}
