@@ -23,14 +23,57 @@ pub fn read(text: Str) -> List<Attempt> {
   csv.decode<Attempt>(text, ',', csv.RecordOptions { allow_missing: ["mark"], trim_cells: true })
 }
 
-// Attempts on the same day stay in the order that they're given in.
+// The sort is stable, so attempts on the same day stay in the order that they're given in.
+pub spec fn oldest_first(attempts: [Attempt]) -> [Attempt] {
+  attempts.sorted_by(attempt => attempt.date)
+}
+
 pub fn remark(deck: Deck, keyboard: Keyboard, take attempts: List<Attempt>) -> History {
   // No attempt is lost.
   claim result.remarked.size + result.unmarked.size == (old attempts).size
 
+  // Each is kept once, unchanged and in order, and is left out only if its card is gone.
+  claim result.remarked.map(each => each.attempt)
+    == oldest_first(old attempts).filter(attempt => deck.cards.has(attempt.card))
+  claim result.unmarked
+    == oldest_first(old attempts).filter(attempt => not deck.cards.has(attempt.card))
+
+  // An older attempt never counts as later than a newer one.
+  claim result.remarked.sorted((a, b) => a.attempt.date < b.attempt.date)
+
+  // The old mark is the saved one, or else what the old check says of this answer and this card.
+  claim every each in result.remarked {
+    deck.cards.get(each.attempt.card) is some(card) and match each.attempt.mark {
+      some(saved) => each.passed_before == (saved == :pass)
+      none => any OldCheck.accepts(typed, answer) returned passed {
+        typed == each.attempt.typed
+          and answer == card.answer.in_full()
+          and passed == each.passed_before
+      }
+    }
+  }
+
+  // The new mark is the one that this answer would get today, once it's normalized.
+  claim every each in result.remarked {
+    deck.cards.get(each.attempt.card) is some(card) and any old_check.words(typed) returned words {
+      typed == each.attempt.typed and each.mark == marking.mark(deck, card.answer, keyboard, words)
+    }
+  }
+
   attempts.sort_by(attempt => attempt.date)
   var history = History {}
-  for attempt in take attempts {
+  spec sorted = attempts
+  proof stable_sorts_agree(
+    sorted,
+    oldest_first(old attempts),
+    old attempts,
+    (a, b) => a.date < b.date,
+  )
+  for done, attempt in take attempts {
+    invariant history.remarked.map(each => each.attempt)
+      == sorted[..done].filter(each => deck.cards.has(each.card))
+    invariant history.unmarked == sorted[..done].filter(each => not deck.cards.has(each.card))
+
     card = deck.cards.get(attempt.card) else {
       history.unmarked.push(attempt)
       continue
