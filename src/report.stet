@@ -3,13 +3,23 @@ import unicode
 import ./deck { Deck }
 import ./history { Attempt, History, Remarked }
 import ./marking { Verdict }
-import ./progress { Standing, Streak }
+import ./progress { Standing, Streak, is_learned_by_new_marks, is_learned_by_old_marks, is_listed }
 import ./wording
 
 // What matters most comes last, where it's still on the screen.
 pub fn comparison(deck: Deck, history: History, streak: Streak) -> Text {
+  // The section of wrongly learned cards is made once, and from just the right ones.
+  claim wrongly_learned.calls.size == 1
+  claim before wrongly_learned(_, listed) {
+    every card: Text {
+      is_listed(listed, card)
+        == (is_learned_by_old_marks(history.remarked, card, streak)
+          and not is_learned_by_new_marks(history.remarked, card, streak))
+    }
+  }
+
   attempts = history.remarked
-  standings = progress.standings(attempts, streak)
+  changes = progress.changes(attempts, streak)
   sections = [
     totals(attempts),
     unmarked(history.unmarked),
@@ -21,8 +31,8 @@ pub fn comparison(deck: Deck, history: History, streak: Streak) -> Text {
       "Passed before, but wrong",
       attempts.filter(a => a.passed_before and not a.passes_now()),
     ),
-    learned_after_all(deck, standings.filter(card => card.is_learned_after_all())),
-    wrongly_learned(deck, standings.filter(card => card.is_wrongly_learned())),
+    learned_after_all(deck, changes.learned_after_all),
+    wrongly_learned(deck, changes.wrongly_learned),
   ]
 
   sections.filter(text => not text.is_empty()).join("\n")
