@@ -64,6 +64,20 @@ fn mark_answer(file: cli.File, id: Str, typed: Str, keyboard: Keyboard) -> Outco
 }
 
 fn run(options: Options) -> Outcome {
+  // All that was read is marked again, with the learner's keyboard, and all of it is reported on.
+  claim before history.remark(given_deck, keyboard, given_attempts) {
+    keyboard == options.keyboard
+      and (last read_deck returned read and identical(read, given_deck))
+      and (last history.read returned saved and saved == given_attempts)
+  }
+
+  claim before report.comparison(_, given_history, streak) {
+    options.command is :remark(_, _, chosen)
+      and streak == chosen.streak
+      and last history.remark returned marked
+      and marked == given_history
+  }
+
   match options.command {
     :mark(file, id, words) => mark_answer(file, id, words.join(" "), options.keyboard)
     :remark(deck_file, attempts_file, remark) => {

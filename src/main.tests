@@ -135,6 +135,14 @@ test "the streak can be chosen" with scenarios {
   })
 }
 
+test "the keyboard decides whether a card was wrongly learned" with scenarios {
+  with_tool(() => {
+    write_file("attempts", "date,card,typed\n{"2026-11-02,dog,el pzrro\n".repeat(3)}")
+    expect run_command("remark deck attempts").stdout.ends_with("el pzrro; el pzrro; el pzrro\n")
+    expect run_command("remark deck attempts -k azerty").stdout.ends_with("learned: none\n")
+  })
+}
+
 test "a bad attempt stops the report" with scenarios {
   with_tool(() => {
     write_file("attempts", "{attempts_file}yesterday,dog,perro\n")
