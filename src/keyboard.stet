@@ -44,6 +44,11 @@ pub fn Keyboard.can_type(self, letter: Char) -> Bool { @key(letter) is not none 
 
 // Says whether the letters are on the same key, or on keys that touch, even at a corner.
 pub fn Keyboard.are_near(self, a: Char, b: Char) -> Bool {
+  claim if result { @can_type(a) and @can_type(b) }
+
+  // So a repeated letter is a slip.
+  claim if a == b { result == @can_type(a) }
+
   first = @key(a) else return false
   second = @key(b) else return false
   (first.row - second.row).abs() <= 1 and (first.across - second.across).abs() <= 2

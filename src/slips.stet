@@ -15,9 +15,63 @@ pub table Slip   | label: Str {
 // One change to a word, at the first letter where the two differ.
 type Edit = replaced(Size) | swapped(Size) | dropped(Size) | added(Size)
 
+// Says whether the words are the same apart from `taken` letters of the one and `put` of the other.
+spec fn differ_only_at(meant: [Char], typed: [Char], at: Int, taken: Size, put: Size) -> Bool {
+  0 <= at <= meant.size - taken
+    and typed.size == meant.size - taken + put
+    and (every i in 0..at { meant[i] == typed[i] })
+    and every i in at + taken..meant.size { meant[i] == typed[i - taken + put] }
+}
+
+// What each edit means, at any place in the word.
+spec fn gives(meant: [Char], change: Edit, typed: [Char]) -> Bool {
+  match change {
+    :replaced(at) => differ_only_at(meant, typed, at, 1, 1) and typed[at] != meant[at]
+    :swapped(at) => {
+      differ_only_at(meant, typed, at, 2, 2)
+        and typed[at] != meant[at]
+        and typed[at] == meant[at + 1]
+        and typed[at + 1] == meant[at]
+    }
+    :dropped(at) => differ_only_at(meant, typed, at, 1, 0)
+    :added(at) => differ_only_at(meant, typed, at, 0, 1)
+  }
+}
+
+// In a run of one letter, dropping or adding any of them gives the same word as the last one does.
+spec fn stands_for(meant: [Char], typed: [Char], found: Edit, made: Edit) -> Bool {
+  match made {
+    :dropped(start) => found is :dropped(end) and is_run(meant, start, end)
+    :added(start) => found is :added(end) and is_run(typed, start, end)
+    :replaced(_) | :swapped(_) => found == made
+  }
+}
+
+spec fn is_run(word: [Char], first: Int, last: Int) -> Bool {
+  0 <= first <= last < word.size and every i in first..=last { word[i] == word[first] }
+}
+
 fn single_edit(meant: [Char], typed: [Char]) -> Edit? {
+  claim if result is some(change) { gives(meant, change, typed) }
+  claim every change: Edit {
+    if gives(meant, change, typed) {
+      result is some(found) and stands_for(meant, typed, found, change)
+    }
+  }
+
   var at: Size = 0
-  while at < meant.size and at < typed.size and meant[at] == typed[at] { at += 1 }
+  while at < meant.size and at < typed.size and meant[at] == typed[at] {
+    invariant at <= meant.size and at <= typed.size and every i in 0..at { meant[i] == typed[i] }
+    invariant every start in 0..=at {
+      if differ_only_at(meant, typed, start, 1, 0) { is_run(meant, start, at) }
+    }
+
+    invariant every start in 0..=at {
+      if differ_only_at(meant, typed, start, 0, 1) { is_run(typed, start, at) }
+    }
+
+    at += 1
+  }
 
   if typed.size == meant.size + 1 and typed[at + 1..] == meant[at..] { return :added(at) }
   if typed.size == meant.size - 1 and typed[at..] == meant[at + 1..] { return :dropped(at) }
@@ -30,11 +84,50 @@ fn single_edit(meant: [Char], typed: [Char]) -> Edit? {
 
 // Says whether they differ by one letter or by one swap, whatever the keys.
 pub fn is_one_edit(meant: Str, typed: Str) -> Bool {
+  claim result == any change: Edit { gives(meant.char_list(), change, typed.char_list()) }
+
   single_edit(meant.char_list(), typed.char_list()) is not none
+}
+
+pub spec fn is_slip(keyboard: Keyboard, meant: [Char], typed: [Char]) -> Bool {
+  meant.count(c => not is_accent(c)) >= 4
+    and any change: Edit { is_slip_by(keyboard, meant, change, typed) }
+}
+
+spec fn is_slip_by(keyboard: Keyboard, meant: [Char], change: Edit, typed: [Char]) -> Bool {
+  gives(meant, change, typed) and match change {
+    :replaced(at) => {
+      keyboard.are_near(meant[at], typed[at])
+        or (keyboard.can_type(meant[at]) and base_letter(meant[at]) == base_letter(typed[at]))
+        or (is_accent_on_key(keyboard, meant, at) and is_accent(typed[at]))
+    }
+    :swapped(at) => may_slip(keyboard, meant[at]) and may_slip(keyboard, meant[at + 1])
+    :dropped(at) => may_slip(keyboard, meant[at]) or is_accent_on_key(keyboard, meant, at)
+    :added(at) => {
+      (at > 0 and keyboard.are_near(meant[at - 1], typed[at]))
+        or (at < meant.size and keyboard.are_near(meant[at], typed[at]))
+        or is_accent_on_key(keyboard, typed, at)
+    }
+  }
+}
+
+spec fn may_slip(keyboard: Keyboard, c: Char) -> Bool {
+  keyboard.can_type(c) or c == '\'' or c == '-'
+}
+
+spec fn is_accent_on_key(keyboard: Keyboard, word: [Char], at: Int) -> Bool {
+  at < word.size and any letter in 0..at {
+    keyboard.can_type(word[letter])
+      and not is_accent(word[letter])
+      and every i in letter + 1..=at { is_accent(word[i]) }
+  }
 }
 
 pub fn find_slip(keyboard: Keyboard, meant_word: Str, typed_word: Str) -> Slip? {
   claim if result is not none { is_one_edit(meant_word, typed_word) }
+
+  // It finds every slip that README.md lists, wherever in the word it is, and nothing else.
+  claim (result is not none) == is_slip(keyboard, meant_word.char_list(), typed_word.char_list())
 
   meant = meant_word.char_list()
   typed = typed_word.char_list()
@@ -60,6 +153,9 @@ fn is_accent(c: Char) -> Bool { c is '\u{300}'..='\u{36f}' }
 
 // Says whether this character is an accent, and is on a letter that the keyboard has.
 fn has_accent_at(keyboard: Keyboard, word: [Char], at: Size) -> Bool {
+  require at < word.size
+  claim result == is_accent_on_key(keyboard, word, at)
+
   is_accent(word[at])
     and word[..at].last_where(c => not is_accent(c)) is some(letter)
     and keyboard.can_type(letter)
