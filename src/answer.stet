@@ -33,6 +33,8 @@ pub fn Answer.words(self) -> List<Word> {
     }
   }
 
+  claim every word in result { is_on_card(self, word.text) }
+
   @phrases.flat_map(phrase => {
     phrase.groups.flat_map(group => group.slots.flat_map(slot => copy slot.words))
   })

@@ -12,6 +12,9 @@ pub type Deck { pub readonly cards: Map<Text, Card> = Map(), owners: Map<Text, T
     if is_on_a_card(@cards, word) { @owners.has(word) }
   }
 
+  // Nor does it have any others, which would make slips into mistakes.
+  claim every word, _ in @owners { is_on_a_card(@cards, word) }
+
 spec fn is_on_a_card(cards: Map<Text, Card>, text: Str) -> Bool {
   any _, card in cards { is_on_card(card.answer, text) }
 }
@@ -20,12 +23,14 @@ pub spec fn is_in_deck(deck: Deck, text: Str) -> Bool { is_on_a_card(deck.cards,
 
 // Returns the id of the first card that has this word anywhere in its answer.
 pub fn Deck.card_with(self, word: Str) -> Str? {
-  claim if is_in_deck(self, word) { result is not none }
+  claim (result is not none) == is_in_deck(self, word)
 
   @owners.get(word)
 }
 
 fn Deck.add(edit self, take card: Card) {
+  require not @cards.has(card.id)
+
   for word in card.answer.words() { _ = @owners.get_or_insert(word.text, card.id) }
   @cards[card.id] = card
 }

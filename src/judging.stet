@@ -3,7 +3,7 @@ import ./alignment { Step }
 import ./answer { Word }
 import ./deck { Deck, is_in_deck }
 import ./keyboard { Keyboard }
-import ./slips { Slip, find_slip, is_one_edit }
+import ./slips { Slip, find_slip, is_one_edit, is_slip }
 
 pub type Mistake = wrong_ending | other_word(card: Text) | wrong_word | missing_word | extra_word
 pub type Finding = right | slip(Slip) | missing_space | mistake(Mistake)
@@ -34,9 +34,25 @@ pub spec fn is_harmless(deck: Deck, card_words: [Word], step: Step) -> Bool {
   }
 }
 
+// The word is right, or the thumb slipped and neither spoiled an ending nor made a deck's word.
+pub spec fn is_at_most_a_slip(
+  deck: Deck,
+  card_words: [Word],
+  keyboard: Keyboard,
+  typed: Str,
+  meant: Str,
+) -> Bool {
+  typed == meant
+    or (is_slip(keyboard, meant.char_list(), typed.char_list())
+      and is_excusable(deck, card_words, typed))
+}
+
 // `card_words` is every word of the card that's being answered.
 pub fn judge(deck: Deck, card_words: [Word], keyboard: Keyboard, step: Step) -> Finding {
   claim if result is not :mistake(_) { is_harmless(deck, card_words, step) }
+  claim if step is :paired(typed, meant) {
+    (result is not :mistake(_)) == is_at_most_a_slip(deck, card_words, keyboard, typed, meant)
+  }
 
   match step {
     :paired(typed, meant) if typed == meant => :right
@@ -52,7 +68,7 @@ pub fn judge(deck: Deck, card_words: [Word], keyboard: Keyboard, step: Step) -> 
 
 // Returns why this word can't be let off, however much it looks like a slip.
 fn objection(deck: Deck, card_words: [Word], typed: Str) -> Finding? {
-  claim if result is none { is_excusable(deck, card_words, typed) }
+  claim (result is none) == is_excusable(deck, card_words, typed)
 
   if card_words.any(word => changes_ending(word, typed) and is_one_edit(word.text, typed)) {
     return :mistake(:wrong_ending)
