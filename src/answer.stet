@@ -46,7 +46,7 @@ pub spec fn is_allowed(answer: Answer, typed: [Text]) -> Bool {
 }
 
 // Each group in turn is either filled by the next words, or is optional and left out.
-spec fn spells_out(groups: [Group], typed: [Text]) -> Bool {
+pub spec fn spells_out(groups: [Group], typed: [Text]) -> Bool {
   last = groups.last() else return typed.is_empty()
   earlier = groups[..groups.size - 1]
   start = typed.size - last.slots.size

@@ -2,7 +2,7 @@
 import ./alignment { Cost, Step }
 import ./answer { Answer, Word, allowed_words_are_on_card, is_allowed, is_on_card }
 import ./deck { Deck, is_in_deck }
-import ./judging { Finding, is_excusable, is_harmless, judge }
+import ./judging { Finding, is_at_most_a_slip, is_excusable, is_harmless, judge }
 import ./keyboard { Keyboard }
 import ./slips { is_one_edit }
 
@@ -15,6 +15,18 @@ pub data Note { step: Step, finding: Finding }
 // The notes go through the closest allowed answer, word by word. A correct answer needs none.
 pub data Mark { verdict: Verdict, notes: List<Note> }
 
+spec fn has_only_slips(
+  deck: Deck,
+  answer: Answer,
+  keyboard: Keyboard,
+  typed: [Text],
+  meant: [Text],
+) -> Bool {
+  is_allowed(answer, meant) and meant.size == typed.size and every i in 0..typed.size {
+    is_at_most_a_slip(deck, answer.words(), keyboard, typed[i], meant[i])
+  }
+}
+
 pub fn mark(deck: Deck, answer: Answer, keyboard: Keyboard, typed: [Text]) -> Mark {
   // Everything that the card allows is correct, and nothing else is.
   claim (result.verdict == :correct) == is_allowed(answer, typed)
@@ -24,6 +36,20 @@ pub fn mark(deck: Deck, answer: Answer, keyboard: Keyboard, typed: [Text]) -> Ma
     result.notes.flat_map(note => note.step.typed_words()) == typed
       and is_allowed(answer, result.notes.flat_map(note => note.step.meant_words()))
       and every note in result.notes { is_harmless(deck, answer.words(), note.step) }
+  }
+
+  // And each word that differs is a slip on this keyboard.
+  claim if result.verdict == :typo {
+    every note in result.notes {
+      if note.step is :paired(word, meant) {
+        is_at_most_a_slip(deck, answer.words(), keyboard, word, meant)
+      }
+    }
+  }
+
+  // Nobody is failed for slips alone, whichever of the allowed answers they meant.
+  claim every meant: List<Text> {
+    if has_only_slips(deck, answer, keyboard, typed, meant) { result.verdict != :wrong }
   }
 
   if answer.allows(typed) { return Mark { verdict: :correct, notes: [] } }
