@@ -83,7 +83,16 @@ fn parse_word(text: Str) -> Word {
 
 // Returns the size in bytes of the characters that both texts start with.
 fn shared_start_size(word: Str, stem: Str) -> Size {
+  // Nothing that was written inside the brackets becomes stem, and no letter is cut in two.
+  claim word.is_boundary(result) and stem.bytes.starts_with(word.bytes[..result])
+
+  // The ending starts right at the bracket, unless normalizing changed the stem.
+  claim if word.starts_with(stem) { result == stem.size }
+
+  proof utf8_match(word.bytes, stem.bytes, 0)
+  prove if word.starts_with(stem) { word.is_boundary(stem.size) }
   for (at, c) in unicode.char_indices(word) {
+    prove every i in at + 1..at + c.utf8_size() { not word.is_boundary(i) }
     if not stem.bytes.starts_with(word.bytes[..at + c.utf8_size()]) { return at }
   }
 
