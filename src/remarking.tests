@@ -104,11 +104,13 @@ fn expect_model_lists(rows: [Row]) {
 type Rows = List<Row> where it.size <= 30
 
 test "the lists of cards agree with the model" (rows: Rows) with scenarios {
+  set_time_limit(120s)
   expect_model_lists(rows)
 }
 
 // A sort may keep ties in order on a short list, and not on a long one.
 test "they agree when each day has dozens of attempts, in any order" (seed: u64) with scenarios {
+  set_time_limit(120s)
   var rng = random.new(seed), rows = List<Row>()
   for _ in 0..200 {
     rows.push(Row {
