@@ -1,6 +1,8 @@
 // Lines typed words up with the closest of the answers that a card allows.
 import ./answer { Answer, Group, Phrase, Slot, is_allowed, spells_out }
 
+part proofs/alignment
+
 pub type Step =
   | paired(typed: Text, meant: Text)
   | joined(first: Text, second: Text)  // two of the card's words, typed with no space between
@@ -36,22 +38,6 @@ fn Cost.plus(self, other: Cost) -> Cost {
 type Trail = start | after(earlier: Frozen<Trail>, step: Step)
 type Path { cost: Cost, trail: Frozen<Trail> }
 
-spec fn is_on_trail(trail: Trail, step: Step) -> Bool {
-  trail is :after(earlier, latest) and (latest == step or is_on_trail(earlier, step))
-}
-
-// The step costs no mistake. `returns` spares callers a proof that `cost_of` never panics.
-pub spec fn is_clean(step: Step, cost_of: fn(Step) -> Cost) -> Bool {
-  if cost_of(step) returns cost { cost.mistakes == 0 }
-}
-
-// A path's cost leaves out no step's mistakes.
-spec fn hides_no_mistake(path: Path, cost_of: fn(Step) -> Cost) -> Bool {
-  every step: Step {
-    if path.cost.mistakes == 0 and is_on_trail(path.trail, step) { is_clean(step, cost_of) }
-  }
-}
-
 fn Path.then(self, take step: Step, cost_of: fn(Step) -> Cost) -> Path {
   claim result.cost.mistakes == @cost.mistakes + cost_of(old step).mistakes
   claim if hides_no_mistake(self, cost_of) { hides_no_mistake(result, cost_of) }
@@ -80,46 +66,15 @@ fn cheaper(take first: Path, take second: Path) -> Path {
   if second.cost < first.cost { second } else { first }
 }
 
+// The step costs no mistake. `returns` spares callers a proof that `cost_of` never panics.
+pub spec fn is_clean(step: Step, cost_of: fn(Step) -> Cost) -> Bool {
+  if cost_of(step) returns cost { cost.mistakes == 0 }
+}
+
 // Each typed word can stand for the meant one in its place, with no mistake.
 pub spec fn pairs_cleanly(typed: [Text], meant: [Text], cost_of: fn(Step) -> Cost) -> Bool {
   meant.size <= typed.size
     and every i in 0..meant.size { is_clean(:paired(typed[i], meant[i]), cost_of) }
-}
-
-spec fn fits(slot: Slot, typed: Text, cost_of: fn(Step) -> Cost) -> Bool {
-  any word in slot.words { is_clean(:paired(typed, word.text), cost_of) }
-}
-
-// The words before `end` fit the slots, each in turn.
-spec fn all_fit(slots: [Slot], typed: [Text], end: Int, cost_of: fn(Step) -> Cost) -> Bool {
-  slots.size <= end <= typed.size
-    and every i in 0..slots.size { fits(slots[i], typed[end - slots.size + i], cost_of) }
-}
-
-// The groups can cover the words before `end`, with no mistake.
-spec fn covers(groups: [Group], typed: [Text], end: Int, cost_of: fn(Step) -> Cost) -> Bool {
-  last = groups.last() else return end == 0
-  earlier = groups[..groups.size - 1]
-  (last.is_optional and covers(earlier, typed, end, cost_of))
-    or (all_fit(last.slots, typed, end, cost_of)
-      and covers(earlier, typed, end - last.slots.size, cost_of))
-}
-
-proof fn clean_pairs_cover(
-  groups: [Group],
-  typed: [Text],
-  meant: [Text],
-  cost_of: fn(Step) -> Cost,
-) {
-  claim if spells_out(groups, meant) and pairs_cleanly(typed, meant, cost_of) {
-    covers(groups, typed, meant.size, cost_of)
-  }
-
-  last = groups.last() else return
-  earlier = groups[..groups.size - 1]
-  start = meant.size - last.slots.size
-  clean_pairs_cover(earlier, typed, meant, cost_of)
-  if start >= 0 { clean_pairs_cover(earlier, typed, meant[..start], cost_of) }
 }
 
 // Returns the cheapest steps from the typed words to an allowed answer. It joins no words.
@@ -135,10 +90,6 @@ pub fn closest(answer: Answer, typed: [Text], cost_of: fn(Step) -> Cost) -> List
 
   paths = answer.phrases.map(phrase => cheapest_path(phrase, typed, cost_of))
   best = paths.min_by(path => path.cost) else panic("an answer has a phrase")
-  prove hides_no_mistake(best, cost_of)
-  prove every i in 0..paths.size {
-    if covers(answer.phrases[i].groups, typed, typed.size, cost_of) { paths[i].cost.mistakes == 0 }
-  }
 
   prove every meant: List<Text> {
     every phrase in answer.phrases {
@@ -159,15 +110,9 @@ fn cheapest_path(phrase: Phrase, typed: [Text], cost_of: fn(Step) -> Cost) -> Pa
 
   // row[n] is the cheapest path that covers the groups so far and the first n typed words.
   var row: List<Path> = [Path { cost: Cost {}, trail: Frozen.of(Trail.start) }]
-  for n, word in typed {
-    invariant row.size == n + 1 and row[0].cost.mistakes == 0
-    invariant every path in row { hides_no_mistake(path, cost_of) }
-
-    row.push(row[n].then(:extra(word), cost_of))
-  }
+  for n, word in typed { row.push(row[n].then(:extra(word), cost_of)) }
 
   for done, group in phrase.groups {
-    invariant row.size == typed.size + 1
     invariant every path in row { hides_no_mistake(path, cost_of) }
     invariant every n in 0..row.size {
       if covers(phrase.groups[..done], typed, n, cost_of) { row[n].cost.mistakes == 0 }
@@ -175,8 +120,6 @@ fn cheapest_path(phrase: Phrase, typed: [Text], cost_of: fn(Step) -> Cost) -> Pa
 
     var filled = copy row
     for count, slot in group.slots {
-      invariant filled.size == row.size
-      invariant every path in filled { hides_no_mistake(path, cost_of) }
       invariant every n in count..row.size {
         if all_fit(group.slots[..count], typed, n, cost_of) {
           filled[n].cost.mistakes <= row[n - count].cost.mistakes
@@ -211,11 +154,6 @@ fn fill_slot(row: [Path], slot: Slot, typed: [Text], cost_of: fn(Step) -> Cost) 
   missing = Step.missing(slot.words[0].text)
   var next: List<Path> = [row[0].then(missing, cost_of)]
   for n, word in typed {
-    invariant next.size == n + 1
-    invariant if every path in row { hides_no_mistake(path, cost_of) } {
-      every path in next { hides_no_mistake(path, cost_of) }
-    }
-
     invariant every i in 1..next.size {
       if fits(slot, typed[i - 1], cost_of) { next[i].cost.mistakes <= row[i - 1].cost.mistakes }
     }

@@ -90,9 +90,7 @@ fn shared_start_size(word: Str, stem: Str) -> Size {
   claim if word.starts_with(stem) { result == stem.size }
 
   proof utf8_match(word.bytes, stem.bytes, 0)
-  prove if word.starts_with(stem) { word.is_boundary(stem.size) }
   for (at, c) in unicode.char_indices(word) {
-    prove every i in at + 1..at + c.utf8_size() { not word.is_boundary(i) }
     if not stem.bytes.starts_with(word.bytes[..at + c.utf8_size()]) { return at }
   }
 

@@ -61,7 +61,6 @@ fn single_edit(meant: [Char], typed: [Char]) -> Edit? {
 
   var at: Size = 0
   while at < meant.size and at < typed.size and meant[at] == typed[at] {
-    invariant at <= meant.size and at <= typed.size and every i in 0..at { meant[i] == typed[i] }
     invariant every start in 0..=at {
       if differ_only_at(meant, typed, start, 1, 0) { is_run(meant, start, at) }
     }
