@@ -6,6 +6,7 @@ SPEC.md is a brief, so these were decided here.
 - **Where do past marks come from?** From the attempts file if it has them. Otherwise the old check is run again, against the card's first answer written in full, since the old program knew only one answer for each card.
 - **Is "a different word in the deck" a whole answer, or any word of one?** Any word, which is the stricter reading: with "pero" in the deck, "el pero" is wrong for "el perro".
 - **Does the old normalizing drop accents?** No. If it did, "hablo" and "habló" would be the same, and that ending couldn't be protected.
+- **Is a letter with a key of its own still "an accent"?** Yes, so и for й is a typo, like n for ñ on the Spanish keyboard and a for ä on qwertz. A teacher might call those spelling mistakes.
 
 ## Rules that must always hold
 1. If I type an answer that the card allows, I'm marked correct, whatever else is in the deck.
@@ -16,7 +17,7 @@ SPEC.md is a brief, so these were decided here.
 6. My deck and my saved attempts are never changed.
 
 ## Other rules
-- A slip that could be on either side of an ending's bracket counts as in the ending, so "comio" and "commo" are both wrong for `com[o]`.
+- A slip that could be on either side of an ending's bracket counts as in the ending, so "comio" and "commo" are both wrong for `com[o]`. So is a stress mark that's added right at the bracket.
 - An ending that's protected in one place on a card is protected wherever that word is on the card.
 - Digits, and letters that the chosen keyboard doesn't have, are never slips.
 - A stress mark, as in соба́ка, is an accent like any other, and doesn't count toward a word's four letters. So is the dot that İ keeps in lower case.
@@ -24,6 +25,7 @@ SPEC.md is a brief, so these were decided here.
 - An extra space inside a word is a mistake.
 - An empty answer is wrong, and a card whose words are all optional is refused.
 - Letters can't be optional: `amigo(s)` is refused, with advice to write `amigo/amigos`.
+- Column names have to match exactly, and other columns are ignored, so a `Mark` column isn't read as `mark`.
 - Attempts go by date, and those on one day by their order in the file.
 - An attempt at a card that isn't in the deck is listed as left out, and counts for nothing.
 - Any other bad row, or a repeated card id, stops the command with the file and line, and no report is printed.

@@ -33,12 +33,26 @@ Case, extra spaces and punctuation are ignored, but accents, apostrophes and hyp
 Each word of four letters or more may have one slip: a neighboring key, a wrong or missing accent, two letters swapped, a dropped letter, or an extra one that repeats or neighbors the key beside it. One missing space is a slip too, if all else is right. Nothing is a slip if it touches a protected ending, or gives a word that's anywhere in the deck.
 
 ## What's proved
-These hold for any deck and answer, once they've been read and normalized.
+**Marking.** These hold for any deck and answer, once they've been read and normalized.
 - An answer is marked correct exactly when its card allows it.
 - A typo never has a mistake in a protected ending.
 - A typo is never the answer to any card, and none of its mistyped words is in the deck.
-- A card counts as learned, by the old marks or the new, exactly when the last N of its attempts passed by them.
+- If each word of an allowed answer is typed right, or with one of the slips above, the answer passes. No other misspelling is let off, apart from missing spaces.
 
-The two about typos rely on the alignment leading from the typed words to an allowed answer, which is checked on every call. The limits in package.stet let the program read the files that you name, and write none.
+They stop at the keyboard: which keys touch, and what counts as an accent, are only tested. So is the rule that one missing space is forgiven, and no more. The search is proved to find an alignment with no mistake if there is one, but that it leads from the typed words to an allowed answer is checked on every call. What's proved of typos relies on that check.
 
-**Only tested:** the Python module, reading the files and the notation, which edits count as slips, that every such slip is forgiven (against a plain model), putting attempts in order, and the report, including its choice of cards to list. 100,000 attempts at 20,000 cards take about 3 seconds and 110 MB.
+**Marking again.** These hold for any deck and attempts, once they've been read.
+- Every attempt counts once, by date and then by its place in the file, unless its card isn't in the deck.
+- Its old mark is the saved one, or else the old check's reply for that answer and card. Its new mark is the one that its normalized words get, on the keyboard that you chose.
+- A card is chosen as wrongly learned exactly when its last N attempts passed by the old marks and not by the new, and as learned after all in the opposite case. None is chosen twice.
+- So no card is called wrongly learned unless you were passed for an answer to it that's now wrong.
+
+They stop at the list of cards. Printing it, and the rest of the report, is only tested.
+
+No proof says that the program never crashes. The limits in package.stet let it read the files that you name and write none, which is enforced as it runs.
+
+## What's only tested
+- **From a deck's text to the verdict,** which takes in the CSV, the notation and the Python module. Marks are compared with a plain model's on all five keyboards, with accents, Cyrillic, capitals and punctuation: every single edit of some 60 words, and generated decks of up to four cards (src/languages.tests). One part is proved: a stem ends between characters, and right at the bracket unless normalizing changed it.
+- **The keyboards.** Every key's neighbors, and about a hundred accented letters, are compared with lists written by hand (src/keys.tests).
+- **From the files to the printed lists of cards,** against a plain model, on up to 200 attempts in any order (src/remarking.tests). The report's other sections, and the reasons that a mark gives, have examples.
+- **Size.** 100,000 attempts at 20,000 cards take 3 to 6 seconds and 110 MB.
