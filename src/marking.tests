@@ -19,6 +19,12 @@ test "each word may have a slip" {
   expect verdict(["(el) coche/auto roj[o]"], each("el cpche rpjo", "atuo rojo")) == :typo
 }
 
+test "an apostrophe, a hyphen or a digit doesn't make a short word long enough for a slip" {
+  expect verdict(["j'ai"], "n'ai") == :wrong
+  expect verdict(["10km"], "10m") == :wrong
+  expect verdict(["a-t-il"], "a-til") == :typo
+}
+
 test "one mistake outweighs any slips" {
   expect verdict(["(el) coche roj[o]"], each("cpche roja", "la cpche rojo", "cpche", "")) == :wrong
 }
