@@ -18,8 +18,11 @@ table vocabulary(keyboard: Keyboard) -> Str {
   :russian => "собак|а собак|и соба\u{301}к|а рук|а\u{301} она\u{301} она ёлк|а мойка объём ид|ёт"
 }
 
+// These have four characters or more, but fewer letters.
+const short_words = "j'ai t'a|s 10km n-te а-ля"
+
 fn entries(keyboard: Keyboard) -> List<Entry> {
-  vocabulary(keyboard).words().map(word => {
+  "{vocabulary(keyboard)} {short_words}".words().map(word => {
     (stem, ending) = word.cut('|')
     Entry { stem, ending: ending else "" }
   })

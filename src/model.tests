@@ -34,6 +34,9 @@ fn Model.are_near(self, a: Char, b: Char) -> Bool {
 
 fn is_stress(c: Char) -> Bool { c is '\u{300}' | '\u{301}' }
 
+// All of the tests' languages have capitals.
+fn is_letter(c: Char) -> Bool { unicode.upper("{c}") != "{c}" }
+
 // One edit to a word. It takes out the letters from `start` up to `end`, and puts others in.
 data Change { start: Size, end: Size, put: List<Char> }
 
@@ -58,7 +61,7 @@ fn changes(meant: [Char], typed: [Char]) -> List<Change> {
 
 pub fn Model.is_slip(self, meant: Entry, typed: Str) -> Bool {
   word = meant.text().char_list()
-  word.count(c => not is_stress(c)) >= 4 and changes(word, typed.char_list()).any(change => {
+  word.count(is_letter) >= 4 and changes(word, typed.char_list()).any(change => {
     letters_before = word[..change.start].filter(c => not is_stress(c))
     takes_stress = letters_before.last() is some(letter) and @has_key(letter)
     taken = word[change.start..change.end]

@@ -1,4 +1,5 @@
 // Says whether a thumb could have turned one word into another. It knows nothing of cards.
+import unicode
 import ./keyboard { Keyboard, base_letter }
 
 // In a shorter word, one letter is too much of the word to guess that the rest was known.
@@ -89,7 +90,7 @@ pub fn is_one_edit(meant: Str, typed: Str) -> Bool {
 }
 
 pub spec fn is_slip(keyboard: Keyboard, meant: [Char], typed: [Char]) -> Bool {
-  meant.count(c => not is_accent(c)) >= 4
+  meant.count(c => unicode.is_letter(c)) >= 4
     and any change: Edit { is_slip_by(keyboard, meant, change, typed) }
 }
 
