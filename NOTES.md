@@ -21,6 +21,7 @@ SPEC.md is a brief, so these were decided here.
 - An ending that's protected in one place on a card is protected wherever that word is on the card.
 - Digits, and letters that the chosen keyboard doesn't have, are never slips.
 - A stress mark, as in соба́ка, is an accent like any other, and doesn't count toward a word's four letters. So is the dot that İ keeps in lower case.
+- Apostrophes, hyphens and digits don't count toward the four either, so "j'ai" and "10km" have to be exact.
 - ß, æ, ø, œ, ł, đ, ı, й and ъ count as s, a, o, o, l, d, i, и and ь with an accent.
 - An extra space inside a word is a mistake.
 - An empty answer is wrong, and a card whose words are all optional is refused.

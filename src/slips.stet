@@ -132,7 +132,7 @@ pub fn find_slip(keyboard: Keyboard, meant_word: Str, typed_word: Str) -> Slip? 
   meant = meant_word.char_list()
   typed = typed_word.char_list()
   change = try single_edit(meant, typed)
-  if meant.count(c => not is_accent(c)) < min_word_letters { return none }
+  if meant.count(c => unicode.is_letter(c)) < min_word_letters { return none }
 
   match change {
     :dropped(at) if has_accent_at(keyboard, meant, at) => :accent
