@@ -23,3 +23,11 @@ test "a bad card is refused with its line" {
   expect read("{header}a,,uno\n\nb,,(dos\n") fails InvalidCard { line: 4, .. }
   expect read("id,prompt\na,one\n") fails csv.RecordError { column: "answer", .. }
 }
+
+test "a file with no header isn't an empty deck" {
+  expect read(each("", "dog,the dog,el perro\n")) fails csv.RecordError { column: "id", .. }
+}
+
+test "a spreadsheet's blank row is skipped" {
+  expect read("{header}a,,uno\n,,\nb,,dos\n").cards.keys() == ["a", "b"]
+}
