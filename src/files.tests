@@ -1,0 +1,61 @@
+// These tests give both readers the same rows, in the many ways that a file can lay them out.
+import ./deck
+import ./history
+
+// One file can be both a deck and some attempts, since each reader ignores the other's columns.
+type Column = id | prompt | answer | date | card | typed | mark | notes
+
+fn Column.cell(self, row: Int) -> Text {
+  match self {
+    :date => "2026-11-02"
+    :mark => "pass"
+    else => "{@name}{row}"
+  }
+}
+
+type Line = filled | empty | only_commas
+type Lines = List<Line> where it.size <= 3
+
+// The columns that aren't `first` or `left_out` follow in the usual order.
+data Layout { first: List<Column>, left_out: Column?, is_padded: Bool, lines: Lines }
+
+fn Layout.text(self) -> Text {
+  columns = Set.of(@first + Column.all).keys().filter(column => column != @left_out)
+  var rows: List<List<Text>> = [columns.map(column => copy column.name)]
+  for at, line in @lines {
+    rows.push(match line {
+      :filled => columns.map(column => column.cell(at))
+      :empty => []
+      :only_commas => List.filled(columns.size, "")
+    })
+  }
+
+  rows.map(row => row.join(if @is_padded { " , " } else { "," })).join("\n")
+}
+
+fn Layout.filled_rows(self) -> List<Int> {
+  List.filled_by(@lines.size, at => Int(at)).filter(at => @lines[at] == :filled)
+}
+
+test "a deck gives every card if it has its columns, and is refused if not" (layout: Layout) {
+  if layout.left_out is some(:id | :prompt | :answer) {
+    expect deck.read(layout.text()) fails _
+  } else {
+    expect deck.read(layout.text()).cards
+        .map((id, card) => "{id} {card.prompt} {card.answer.in_full()}")
+      == layout.filled_rows().map(at => "id{at} prompt{at} answer{at}")
+  }
+}
+
+test "attempts keep every cell if they have their columns, and are refused if not" (
+  layout: Layout,
+) {
+  if layout.left_out is some(:date | :card | :typed) {
+    expect history.read(layout.text()) fails _
+  } else {
+    attempts = history.read(layout.text())
+    expect attempts.map(each => "{each.date} {each.card} {each.typed}")
+      == layout.filled_rows().map(at => "2026-11-02 card{at} typed{at}")
+    expect attempts.all(each => (each.mark == :pass) == (layout.left_out != :mark))
+  }
+}
