@@ -2,6 +2,7 @@
 import csv
 import ./answer { Answer, is_on_card }
 import ./notation
+import ./sheet
 
 pub data Card { id: Text, prompt: Text, answer: Answer }
 
@@ -46,10 +47,8 @@ data Row { id: Text, prompt: Text, answer: Text }
 Row is csv.Csv
 
 pub fn read(text: Str) -> Deck {
-  var deck = Deck {}, reader = csv.named_reader(text, ',')
-  while reader.next() {
-    row = reader.decode<Row>(csv.RecordOptions { trim_cells: true })
-    line = reader.line
+  var deck = Deck {}
+  for (line, row) in sheet.read<Row>(text) {
     if row.id.is_empty() { fail InvalidCard { line, reason: "the card has no id" } }
     if deck.cards.has(row.id) {
       fail InvalidCard { line, reason: "an earlier card has the id {row.id}" }

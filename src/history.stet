@@ -5,6 +5,7 @@ import ./deck { Deck }
 import ./keyboard { Keyboard }
 import ./marking { Mark }
 import ./old_check { OldCheck }
+import ./sheet
 
 pub type SavedMark = pass | fail
 
@@ -20,7 +21,7 @@ pub fn Remarked.passes_now(self) -> Bool { @mark.verdict.passes() }
 pub data History { remarked: List<Remarked> = [], unmarked: List<Attempt> = [] }
 
 pub fn read(text: Str) -> List<Attempt> {
-  csv.decode<Attempt>(text, ',', csv.RecordOptions { allow_missing: ["mark"], trim_cells: true })
+  sheet.read<Attempt>(text, optional: ["mark"]).map(((_, attempt)) => attempt)
 }
 
 // The sort is stable, so attempts on the same day stay in the order that they're given in.
