@@ -143,6 +143,13 @@ test "the keyboard decides whether a card was wrongly learned" with scenarios {
   })
 }
 
+test "saved marks are read from a column named Mark" with scenarios {
+  with_tool(() => {
+    write_file("attempts", "date,card,typed,Mark\n{"2026-11-02,dog,gato,pass\n".repeat(3)}")
+    expect run_command("remark deck attempts").stdout.ends_with("gato; gato; gato\n")
+  })
+}
+
 test "a bad attempt stops the report" with scenarios {
   with_tool(() => {
     write_file("attempts", "{attempts_file}yesterday,dog,perro\n")
