@@ -1,4 +1,5 @@
 // These tests give both readers the same rows, in the many ways that a file can lay them out.
+import csv
 import ./deck
 import ./history
 
@@ -13,15 +14,25 @@ fn Column.cell(self, row: Int) -> Text {
   }
 }
 
+type Case = lower | title | upper
+
+fn Column.heading(self, case: Case) -> Text {
+  match case {
+    :lower => @name
+    :title => @name[..1].upper_ascii() + @name[1..]
+    :upper => @name.upper_ascii()
+  }
+}
+
 type Line = filled | empty | only_commas
 type Lines = List<Line> where it.size <= 3
 
 // The columns that aren't `first` or `left_out` follow in the usual order.
-data Layout { first: List<Column>, left_out: Column?, is_padded: Bool, lines: Lines }
+data Layout { first: List<Column>, left_out: Column?, case: Case, is_padded: Bool, lines: Lines }
 
 fn Layout.text(self) -> Text {
   columns = Set.of(@first + Column.all).keys().filter(column => column != @left_out)
-  var rows: List<List<Text>> = [columns.map(column => copy column.name)]
+  var rows: List<List<Text>> = [columns.map(column => column.heading(@case))]
   for at, line in @lines {
     rows.push(match line {
       :filled => columns.map(column => column.cell(at))
@@ -58,4 +69,13 @@ test "attempts keep every cell if they have their columns, and are refused if no
       == layout.filled_rows().map(at => "2026-11-02 card{at} typed{at}")
     expect attempts.all(each => (each.mark == :pass) == (layout.left_out != :mark))
   }
+}
+
+test "two columns that could both be the marks are refused, but ignored ones may be alike" {
+  expect history.read("date,card,typed,mark,Mark") fails csv.ParseError {
+    kind: :duplicate_column,
+    ..,
+  }
+
+  expect history.read("date,card,typed,notes,Notes").is_empty()
 }
