@@ -26,7 +26,7 @@ SPEC.md is a brief, so these were decided here.
 - An extra space inside a word is a mistake.
 - An empty answer is wrong, and a card whose words are all optional is refused.
 - Letters can't be optional: `amigo(s)` is refused, with advice to write `amigo/amigos`.
-- Column names have to match exactly, and other columns are ignored, so a `Mark` column isn't read as `mark`.
+- Column names may have capitals, but a file with both `mark` and `Mark` is refused. Other columns are ignored.
 - Blank rows are skipped, even with commas in them. A file that lacks a column is refused, even if it has no rows.
 - Attempts go by date, and those on one day by their order in the file.
 - An attempt at a card that isn't in the deck is listed as left out, and counts for nothing.

@@ -3,9 +3,16 @@ import csv
 
 // Returns each row that isn't blank, with its line. T's columns have to be there unless `optional`.
 pub fn read<T: csv.Csv + Owned>(text: Str, optional: [Str] = []) -> List<(Size, T)> {
+  columns = csv.column_names<T>()
   var reader = csv.named_reader(text, ',')
-  for column in csv.column_names<T>() {
-    if not optional.has(column) and not reader.names.any(name => name.trim() == column) {
+
+  // Other columns keep their names, since two that became the same would be refused.
+  reader.rename_columns(name => {
+    columns.first_where(column => name.trim().equals_no_case_ascii(column)) else name
+  })
+
+  for column in columns {
+    if not optional.has(column) and not reader.names.has(column) {
       fail csv.RecordError {
         column,
         line: reader.line,
