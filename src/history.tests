@@ -46,3 +46,7 @@ test "a bad date or mark is refused" {
     ..,
   }
 }
+
+test "a row of only commas and spaces is skipped" {
+  expect read("date , card , typed\n ,  , \n,,\n").is_empty()
+}
