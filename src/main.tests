@@ -165,3 +165,12 @@ test "control characters in a file don't reach the terminal" with scenarios {
     expect report.contains("cperro") and not report.contains("\u{1b}")
   })
 }
+
+test "one pasted answer doesn't widen every row of the report" with scenarios {
+  with_tool(() => {
+    row = "2026-11-02,dog,el pero"
+    write_file("attempts", "date,card,typed\n{row}{".".repeat(5000)}\n{"{row}\n".repeat(20)}")
+    lines = run_command("remark deck attempts").stdout.lines()
+    expect lines.count(line => line.size > 100) == 1
+  })
+}
