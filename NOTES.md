@@ -31,4 +31,5 @@ SPEC.md is a brief, so these were decided here.
 - Attempts go by date, and those on one day by their order in the file.
 - An attempt at a card that isn't in the deck is listed as left out, and counts for nothing.
 - Any other bad row, or a repeated card id, stops the command with the file and line, and no report is printed.
+- A row of the report with a cell of over 80 characters is shown in full, but needn't line up with the others.
 - Attempts are marked against today's deck, so adding a card can turn an old typo into a wrong answer.

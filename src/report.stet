@@ -102,7 +102,29 @@ fn card_cells(deck: Deck, id: Str) -> List<Text> {
 
 fn section(title: Str, take heading: List<Text>, take rows: List<List<Text>>) -> Text {
   if rows.is_empty() { return "{title}: none\n" }
-  "{title}: {rows.size}\n" + indented(unicode.format_table([heading] + rows, []))
+  "{title}: {rows.size}\n" + indented(in_columns([heading] + rows))
+}
+
+const max_aligned_chars = 80
+
+// A row with a very long cell is laid out by itself, so that the others aren't padded to match it.
+fn in_columns(rows: [List<Text>]) -> Text {
+  aligned = unicode.format_table(rows.filter(row => can_align(row)), [])
+  var lines = aligned.lines().reversed(), text = ""
+  for row in rows {
+    if can_align(row) {
+      text.add("{lines.pop() else panic("each row has a line")}\n")
+    } else {
+      text.add(unicode.format_table([row], []))
+    }
+  }
+
+  text
+}
+
+// The last cell can be any length, since nothing is padded to match it.
+fn can_align(row: [Text]) -> Bool {
+  row[..row.size - 1].all(cell => cell.char_count() <= max_aligned_chars)
 }
 
 fn indented(text: Str) -> Text { text.lines().map(line => "  {line}\n").join("") }
