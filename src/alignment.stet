@@ -34,11 +34,13 @@ fn Cost.plus(self, other: Cost) -> Cost {
   Cost { mistakes: @mistakes + other.mistakes, slips: @slips + other.slips }
 }
 
+type Unjoined = Step where it is not :joined(_, _)
+
 // A series of steps, held from its end so that paths can share their beginnings.
-type Trail = start | after(earlier: Frozen<Trail>, step: Step)
+type Trail = start | after(earlier: Frozen<Trail>, step: Unjoined)
 type Path { cost: Cost, trail: Frozen<Trail> }
 
-fn Path.then(self, take step: Step, cost_of: fn(Step) -> Cost) -> Path {
+fn Path.then(self, take step: Unjoined, cost_of: fn(Step) -> Cost) -> Path {
   claim result.cost.mistakes == @cost.mistakes + cost_of(old step).mistakes
   claim if hides_no_mistake(self, cost_of) { hides_no_mistake(result, cost_of) }
 
@@ -47,6 +49,7 @@ fn Path.then(self, take step: Step, cost_of: fn(Step) -> Cost) -> Path {
 
 fn Path.steps(self) -> List<Step> {
   claim every step in result { is_on_trail(@trail, step) }
+  claim every step in result { step is not :joined(_, _) }
 
   var steps = List<Step>(), trail = @trail
   while trail is :after(earlier, step) {
@@ -79,6 +82,8 @@ pub spec fn pairs_cleanly(typed: [Text], meant: [Text], cost_of: fn(Step) -> Cos
 
 // Returns the cheapest steps from the typed words to an allowed answer. It joins no words.
 pub fn closest(answer: Answer, typed: [Text], cost_of: fn(Step) -> Cost) -> List<Step> {
+  claim every step in result { step is not :joined(_, _) }
+
   // If some way has no mistake, then the way that it finds has none.
   claim every meant: List<Text> {
     if is_allowed(answer, meant)
@@ -167,8 +172,21 @@ fn fill_slot(row: [Path], slot: Slot, typed: [Text], cost_of: fn(Step) -> Cost) 
   next
 }
 
+// If a space is missing, every other word is exactly right.
+pub spec fn is_join_alone(steps: [Step]) -> Bool {
+  every at in 0..steps.size {
+    every other in 0..steps.size {
+      if steps[at] is :joined(_, _) and other != at {
+        steps[other] is :paired(typed, meant) and typed == meant
+      }
+    }
+  }
+}
+
 // Returns each way to get an allowed answer by putting one space into the typed words.
 pub fn with_space_restored(answer: Answer, typed: [Text]) -> List<List<Step>> {
+  claim every steps in result { is_join_alone(steps) }
+
   words = answer.words()
   if typed.size >= words.size { return [] }  // It's too long already, and might be very long.
 

@@ -1,5 +1,5 @@
 // Marks a typed answer as correct, a typo or wrong.
-import ./alignment { Cost, Step }
+import ./alignment { Cost, Step, is_join_alone }
 import ./answer { Answer, Word, allowed_words_are_on_card, is_allowed, is_on_card }
 import ./deck { Deck, is_in_deck }
 import ./judging { Finding, is_at_most_a_slip, is_excusable, is_harmless, judge }
@@ -46,6 +46,9 @@ pub fn mark(deck: Deck, answer: Answer, keyboard: Keyboard, typed: [Text]) -> Ma
       }
     }
   }
+
+  // A missing space is let off only if it's the answer's one fault.
+  claim is_join_alone(result.notes.map(note => note.step))
 
   // Nobody is failed for slips alone, whichever of the allowed answers they meant.
   claim every meant: List<Text> {
