@@ -55,6 +55,14 @@ test "a wrong answer says what's wrong" with scenarios {
   })
 }
 
+test "after --, an answer is never taken for an option" with scenarios {
+  with_tool(() => {
+    write_file("suffixes", "id,prompt,answer\nsmall,,-ito\n")
+    expect run_command("mark suffixes small -- -ito") == passed("correct\n")
+    expect run_command("mark suffixes small -- -h").exit_code == 1
+  })
+}
+
 test "the keyboard can be chosen" with scenarios {
   with_tool(() => {
     expect run_command("mark deck dog pzrro").exit_code == 1
