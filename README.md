@@ -27,19 +27,19 @@ Both are UTF-8 CSV with a header. Attempts have the columns `date` (2026-11-02),
 | `buenos días; buen día` | a choice of whole answers |
 | `habl[o]`, `[estoy]` | a protected ending |
 
-Case, extra spaces and punctuation are ignored, but accents, apostrophes and hyphens count.
+Case, extra spaces and punctuation are ignored, but accents, apostrophes and hyphens count. That's the old module's normalizing, where punctuation doesn't separate words, so write `ni... ni` with its space. NOTES.md has its other quirks.
 
 ## Typos
-Each word of four letters or more may have one slip: a neighboring key, a wrong or missing accent, two letters swapped, a dropped letter, or an extra one that repeats or neighbors the key beside it. One missing space is a slip too, if all else is right. Nothing is a slip if it touches a protected ending, or gives a word that's anywhere in the deck.
+Each word of four letters or more may have one slip: a neighboring key, a wrong or missing accent, two letters swapped, a dropped letter, or an extra one that repeats or neighbors the key beside it. One missing space is a slip too, if all else is right. Nothing is a slip if it touches a protected ending, or gives a word that's in any card's answer.
 
 ## What's proved
 **Marking.** These hold for any deck and answer, once they've been read and normalized.
 - An answer is marked correct exactly when its card allows it.
 - A typo never has a mistake in a protected ending.
-- A typo is never the answer to any card, and none of its mistyped words is in the deck.
-- If each word of an allowed answer is typed right, or with one of the slips above, the answer passes. No other misspelling is let off, apart from missing spaces.
+- A typo is never the answer to any card, and none of its mistyped words is in any card's answer.
+- If each word of an allowed answer is typed right, or with one of the slips above, the answer passes. No other misspelling is let off, apart from one missing space in an answer that's otherwise exact.
 
-They stop at the keyboard: which keys touch, and what counts as an accent, are only tested. So is the rule that one missing space is forgiven, and no more. The search is proved to find an alignment with no mistake if there is one, but that it leads from the typed words to an allowed answer is checked on every call. What's proved of typos relies on that check.
+They stop at the keyboard: which keys touch, and what counts as an accent, are only tested. It's also only tested that one missing space does get forgiven, and that the `mark` command passes on your answer and prints its verdict. The search is proved to find an alignment with no mistake if there is one, but that it leads from the typed words to an allowed answer is checked on every call. What's proved of typos relies on that check.
 
 **Marking again.** These hold for any deck and attempts, once they've been read.
 - Every attempt counts once, by date and then by its place in the file, unless its card isn't in the deck.
@@ -52,7 +52,8 @@ They stop at the list of cards. Printing it, and the rest of the report, is only
 No proof says that the program never crashes. The limits in package.stet let it read the files that you name and write none, which is enforced as it runs.
 
 ## What's only tested
-- **From a deck's text to the verdict,** which takes in the CSV, the notation and the Python module. Marks are compared with a plain model's on all five keyboards, with accents, Cyrillic, capitals and punctuation: every single edit of some 60 words, and generated decks of up to four cards (src/languages.tests). One part is proved: a stem ends between characters, and right at the bracket unless normalizing changed it.
+- **From a deck's text to the verdict,** which takes in the CSV, the notation and the Python module. Marks are compared with a plain model's on all five keyboards, with accents, Cyrillic, capitals and punctuation: every single edit of some 70 words, and generated decks of up to four cards (src/languages.tests). One part is proved: a stem ends between characters, and right at the bracket unless normalizing changed it.
+- **The files' layout:** columns in any order and case, missing columns and blank rows (src/files.tests).
 - **The keyboards.** Every key's neighbors, and about a hundred accented letters, are compared with lists written by hand (src/keys.tests).
 - **From the files to the printed lists of cards,** against a plain model, on up to 200 attempts in any order (src/remarking.tests). The report's other sections, and the reasons that a mark gives, have examples.
 - **Size.** 100,000 attempts at 20,000 cards take 3 to 6 seconds and 110 MB.
