@@ -42,6 +42,46 @@ test "mistakes in the notation are refused" {
   ) fails :bad_ending
 }
 
+// Words as a card might write them, with their letters counted by hand.
+const counted_words: List<(Str, Int)> = [
+  ("12", 0),
+  ("a", 1),
+  ("[a]", 1),
+  ("-a", 1),
+  ("lʼ", 1),
+  ("E\u{301}", 1),
+  ("я\u{301}", 1),
+  ("in", 2),
+  ("¿Да?", 2),
+  ("10km", 2),
+  ("una", 3),
+  ("j'ai", 3),
+  ("roj[o]", 4),
+  ("trice", 5),
+  ("acteur", 6),
+]
+
+// Returns the name of the error, which is empty if there's none.
+fn refusal(text: Str) -> Text {
+  _ = parse(text) catch e { return e.name }
+  ""
+}
+
+// The _ stands for the words that are tried.
+const settings = ["_", "(_) casa", "casa; la _ roja", "1/_", "_/palabra"]
+
+test "a choice is refused just when it looks like an ending, wherever it is" {
+  setting = each(settings)
+  slash = each("/", " / ")
+  for (first, before) in counted_words {
+    for (second, after) in counted_words {
+      text = setting.replace("_", "{first}{slash}{second}")
+      is_ending = (after == 1 and before >= 2) or (after == 2 and before >= 4)
+      expect (text, refusal(text)) == (text, if is_ending { "ending_after_slash" } else { "" })
+    }
+  }
+}
+
 table Token   | text: Str {
   word        | "ab"
   accent      | "\u{301}"
