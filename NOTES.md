@@ -11,7 +11,6 @@ SPEC.md is a brief, so these were decided here.
   - Punctuation is removed with no space in its place. "ni ni" is wrong for `ni...ni`, "uno,dos,tres" is wrong for `uno, dos, tres`, and "35" is correct for `3,5`.
   - Some capitals don't lower to the card's letters. "İyi" is wrong for `iyi`, and "STRASSE" for `straße`.
   - Single quotes are apostrophes, and ´ isn't. "hola" is wrong for `‘hola’`, and "l´eau" for `l'eau`.
-- **What does a slash mean in `bonito/a` or `km/h`?** Always a choice of whole words, so "a" and "h" are correct, while "bonita" and "km/h" are wrong. The alternative is a way to write a literal slash, and to refuse a choice that looks like an ending.
 - **Are a prompt's words, or the parts of `l'ami`, words in the deck?** No. So "problem" is a typo for `problema` even if that's the prompt, and "ami" is one for `amie` with `l'ami` in the deck. Counting them would also fail more real slips.
 
 ## Rules that must always hold
@@ -33,6 +32,7 @@ SPEC.md is a brief, so these were decided here.
 - A one-letter word that's run on to a protected ending counts as a wrong ending, so "hablara" is wrong for `habl[ar] a`.
 - An empty answer is wrong, and a card whose words are all optional is refused.
 - Letters can't be optional: `amigo(s)` is refused, with advice to write `amigo/amigos`.
+- The words around a slash have their letters counted as for a word's four, so `le/l'` is refused and `l'/le` loads.
 - Column names may have capitals, but a file with both `mark` and `Mark` is refused. Other columns are ignored.
 - Blank rows are skipped, even with commas in them. A file that lacks a column is refused, even if it has no rows.
 - Attempts go by date, and those on one day by their order in the file.

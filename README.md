@@ -27,6 +27,8 @@ Both are UTF-8 CSV with a header. Attempts have the columns `date` (2026-11-02),
 | `buenos días; buen día` | a choice of whole answers |
 | `habl[o]`, `[estoy]` | a protected ending |
 
+A slash is always a choice of whole words. So a card is refused if a word of one or two letters follows a slash, and the word before the slash has at least twice as many, as in `bonito/a`, `Lehrer/in` or `km/h`. Write `bonito/bonita`, or put the shorter word first, as in `a/hacia`. That doesn't catch everything: `acteur/trice` and `1/2` are still choices. There's no literal slash, so `km/h` is written `kmh`.
+
 Case, extra spaces and punctuation are ignored, but accents, apostrophes and hyphens count. That's the old module's normalizing, where punctuation doesn't separate words, so write `ni... ni` with its space. NOTES.md has its other quirks.
 
 ## Typos

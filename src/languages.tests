@@ -143,11 +143,16 @@ fn Wording.runs(self) -> List<(Run, Bool)> {
   all.filter(((run, _)) => not run.is_empty())
 }
 
+// The shortest words go first, since after a long one they would be refused as endings.
+fn choice_notation(choice: Choice, words: [Entry]) -> Text {
+  picks = choice.sorted_by(pick => min(pick.among(words).letters(), 3))
+  picks.map(pick => pick.look.notation(pick.among(words))).join("/")
+}
+
 fn Wording.notation(self, words: [Entry]) -> Text {
   @runs()
     .map(((run, is_optional)) => {
-      choices =
-        run.map(choice => choice.map(pick => pick.look.notation(pick.among(words))).join("/"))
+      choices = run.map(choice => choice_notation(choice, words))
       if is_optional { "({choices.join(" ")})" } else { choices.join(" ") }
     })
     .join(" ")

@@ -82,10 +82,8 @@ test "bad input is refused, and says where" with scenarios {
 test "a card with an ending after a slash is refused" with scenarios {
   with_tool(() => {
     write_file("bad", "id,prompt,answer\na,a,una/un\npretty,pretty,bonito/a\n")
-    expect run_command("mark bad pretty a") == refused(
-      "bad: line 3: a / goes between whole words, so write bonito/bonita for bonito/a,"
-        + " or put the shorter word first"
-    )
+    expect run_command("mark bad pretty a")
+      == refused("bad: line 3: write bonito/bonita for bonito/a, or put the shorter word first")
   })
 }
 

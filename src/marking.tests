@@ -77,7 +77,10 @@ fn one_or_two<T: Copy>(take first: T, take second: T?) -> List<T> {
 
 fn Choice.samples(self) -> List<Sample> { one_or_two(@first, @second) }
 
-fn Choice.notation(self) -> Text { @samples().map(sample => sample.notation()).join("/") }
+// A short word goes first, since after a long one it would be refused as an ending.
+fn Choice.notation(self) -> Text {
+  @samples().sorted_by(sample => sample.text().size > 2).map(sample => sample.notation()).join("/")
+}
 
 fn optional_notation(optional: Run?) -> Text {
   run = optional else return ""
@@ -215,7 +218,7 @@ test "every single edit of every word agrees with the model" {
   for first in Sample.all {
     for second in Sample.all {
       for change in changes(first.text()) {
-        expect verdict(["{first.notation()}/{second.notation()}", "qpqp"], change.typed)
+        expect verdict([Choice { first, second }.notation(), "qpqp"], change.typed)
           == model_verdict([[first], [second]], :near, [change.typed])
       }
     }

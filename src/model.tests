@@ -37,6 +37,8 @@ fn is_stress(c: Char) -> Bool { c is '\u{300}' | '\u{301}' }
 // All of the tests' languages have capitals.
 fn is_letter(c: Char) -> Bool { unicode.upper("{c}") != "{c}" }
 
+pub fn Entry.letters(self) -> Size { @text().char_list().count(is_letter) }
+
 // One edit to a word. It takes out the letters from `start` up to `end`, and puts others in.
 data Change { start: Size, end: Size, put: List<Char> }
 

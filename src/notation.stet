@@ -2,12 +2,14 @@
 import unicode
 import ./answer { Answer, Group, Phrase, Slot, Word }
 import ./old_check
+import ./spelling { letter_count }
 
 pub table NotationError | message: Str {
   no_required_word      | "each answer needs a word that isn't optional"
   bad_parentheses       | "( and ) go in pairs around words, and can't be nested"
   part_of_a_word        | "only whole words can be optional, so write amigo/amigos for amigo(s)"
   bad_choice            | "a / goes between two words"
+  ending_after_slash    | "write bonito/bonita for bonito/a, or put the shorter word first"
   bad_ending            | "[ and ] go around the last letters of one word, as in bonit[o]/bonit[a]"
 }
 
@@ -52,10 +54,21 @@ fn parse_slots(text: Str) -> List<Slot> {
   for token in unicode.words(tight) {
     is_only_punctuation = token.find_in(marks) is none and not has_words(token)
     if is_only_punctuation { continue }
-    slots.push(Slot { words: token.split('/').map(choice => parse_word(choice)) })
+    words = token.split('/').map(choice => parse_word(choice))
+    for at in 1..words.size {
+      if looks_like_an_ending(words[at - 1], words[at]) { fail NotationError.ending_after_slash }
+    }
+
+    slots.push(Slot { words })
   }
 
   slots
+}
+
+// Textbooks write bonito/a for bonito/bonita, but el/la and una/un are choices of whole words.
+fn looks_like_an_ending(before_slash: Word, after_slash: Word) -> Bool {
+  letters = letter_count(after_slash.text.char_list())
+  1 <= letters <= 2 and letter_count(before_slash.text.char_list()) >= 2 * letters
 }
 
 const marks = ascii_set("/[]")

@@ -42,6 +42,12 @@ test "mistakes in the notation are refused" {
   ) fails :bad_ending
 }
 
+test "an ending after a slash is refused, but a short word isn't" {
+  expect parse(each("bonito/a", "cansad[o]/[a]", "Lehrer/in", "km/h")) fails :ending_after_slash
+  text = each("el/la", "una/un", "a/hacia", "acteur/trice", "1/2")
+  expect reread(text) == text
+}
+
 // Words as a card might write them, with their letters counted by hand.
 const counted_words: List<(Str, Int)> = [
   ("12", 0),

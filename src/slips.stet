@@ -1,6 +1,7 @@
 // Says whether a thumb could have turned one word into another. It knows nothing of cards.
 import unicode
 import ./keyboard { Keyboard, base_letter }
+import ./spelling { letter_count }
 
 // In a shorter word, one letter is too much of the word to guess that the rest was known.
 const min_word_letters = 4
@@ -132,7 +133,7 @@ pub fn find_slip(keyboard: Keyboard, meant_word: Str, typed_word: Str) -> Slip? 
   meant = meant_word.char_list()
   typed = typed_word.char_list()
   change = try single_edit(meant, typed)
-  if meant.count(c => unicode.is_letter(c)) < min_word_letters { return none }
+  if letter_count(meant) < min_word_letters { return none }
 
   match change {
     :dropped(at) if has_accent_at(keyboard, meant, at) => :accent
