@@ -87,6 +87,14 @@ test "a card with an ending after a slash is refused" with scenarios {
   })
 }
 
+test "a card whose words run together is refused" with scenarios {
+  with_tool(() => {
+    write_file("bad", "id,prompt,answer\nnot,not,ne...pas\n")
+    expect run_command("mark bad not ne pas")
+      == refused("bad: line 2: add a space after a comma or dots between words, as in ne... pas")
+  })
+}
+
 const attempts_file = """
   date,card,typed
   2026-11-02,dog,el perro
