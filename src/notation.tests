@@ -88,6 +88,40 @@ test "a choice is refused just when it looks like an ending, wherever it is" {
   }
 }
 
+// Each of these says whether it has a letter on the side of the gap.
+const before_gap: List<(Str, Bool)> = [
+  ("ne", true),
+  ("НИ", true),
+  ("cafe\u{301}", true),
+  ("она\u{301}", true),
+  ("नहीं", true),
+  ("habl[o]", true),
+  ("3", false),
+  ("ne ", false),
+]
+
+const after_gap: List<(Str, Bool)> = [
+  ("pas", true),
+  ("Ни", true),
+  ("[est]", true),
+  ("5", false),
+  (" pas", false),
+]
+
+test "a gap is refused just when it's a comma or dots between letters, wherever it is" {
+  setting = each("_", "(_) casa", "casa; la _ roja", "1/_", "..._, z.B.")
+  separators = [",", "…", "..", "...", "....."]
+  for gap in separators[..] + ["", ".", "-", "'", "·"] {
+    for (first, ends_with_letter) in before_gap {
+      for (second, starts_with_letter) in after_gap {
+        text = setting.replace("_", "{first}{gap}{second}")
+        is_run_together = separators.has(gap) and ends_with_letter and starts_with_letter
+        expect (text, refusal(text) == "words_run_together") == (text, is_run_together)
+      }
+    }
+  }
+}
+
 table Token   | text: Str {
   word        | "ab"
   accent      | "\u{301}"
