@@ -8,7 +8,7 @@ SPEC.md is a brief, so these were decided here.
 - **Does the old normalizing drop accents?** No. If it did, "hablo" and "habló" would be the same, and that ending couldn't be protected.
 - **Is a letter with a key of its own still "an accent"?** Yes, so и for й is a typo, like n for ñ on the Spanish keyboard and a for ä on qwertz. A teacher might call those spelling mistakes: "твои" passes for "твой", and "schon" for "schön", unless the ending is protected or the deck has both.
 - **Should the old normalizing be mended?** The spec says to keep it, so these stay, though each can give an unfair mark. Mending it in the Python module would also change the old marks that are worked out again.
-  - Punctuation is removed with no space in its place. "ni ni" is wrong for `ni...ni`, "uno,dos,tres" is wrong for `uno, dos, tres`, and "35" is correct for `3,5`.
+  - Punctuation is removed with no space in its place. "uno,dos,tres" is wrong for `uno, dos, tres`, and "35" is correct for `3,5`.
   - Some capitals don't lower to the card's letters. "İyi" is wrong for `iyi`, and "STRASSE" for `straße`.
   - Single quotes are apostrophes, and ´ isn't. "hola" is wrong for `‘hola’`, and "l´eau" for `l'eau`.
 - **Are a prompt's words, or the parts of `l'ami`, words in the deck?** No. So "problem" is a typo for `problema` even if that's the prompt, and "ami" is one for `amie` with `l'ami` in the deck. Counting them would also fail more real slips.
@@ -33,6 +33,7 @@ SPEC.md is a brief, so these were decided here.
 - An empty answer is wrong, and a card whose words are all optional is refused.
 - Letters can't be optional: `amigo(s)` is refused, with advice to write `amigo/amigos`.
 - The words around a slash have their letters counted as for a word's four, so `le/l'` is refused and `l'/le` loads.
+- An ending's bracket doesn't keep letters apart, so `ne...[pas]` is refused like `ne...pas`. Other punctuation between letters, as in `oui!non` or `etc.,et`, loads as one word.
 - Column names may have capitals, but a file with both `mark` and `Mark` is refused. Other columns are ignored.
 - Blank rows are skipped, even with commas in them. A file that lacks a column is refused, even if it has no rows.
 - Attempts go by date, and those on one day by their order in the file.

@@ -29,7 +29,7 @@ Both are UTF-8 CSV with a header. Attempts have the columns `date` (2026-11-02),
 
 A slash is always a choice of whole words. So a card is refused if a word of one or two letters follows a slash, and the word before the slash has at least twice as many, as in `bonito/a`, `Lehrer/in` or `km/h`. Write `bonito/bonita`, or put the shorter word first, as in `a/hacia`. That doesn't catch everything: `acteur/trice` and `1/2` are still choices. There's no literal slash, so `km/h` is written `kmh`.
 
-Case, extra spaces and punctuation are ignored, but accents, apostrophes and hyphens count. That's the old module's normalizing, where punctuation doesn't separate words, so write `ni... ni` with its space. NOTES.md has its other quirks.
+Case, extra spaces and punctuation are ignored, but accents, apostrophes and hyphens count. That's the old module's normalizing, where punctuation doesn't separate words. So a card is refused if it has a comma, `…` or two or more full stops directly between two letters: write `ne... pas` with its space. `z.B.` and `3,5` are each one word. NOTES.md has its other quirks.
 
 ## Typos
 Each word of four letters or more may have one slip: a neighboring key, a wrong or missing accent, two letters swapped, a dropped letter, or an extra one that repeats or neighbors the key beside it. One missing space is a slip too, if all else is right. Nothing is a slip if it touches a protected ending, or gives a word that's in any card's answer.

@@ -10,12 +10,26 @@ pub table NotationError | message: Str {
   part_of_a_word        | "only whole words can be optional, so write amigo/amigos for amigo(s)"
   bad_choice            | "a / goes between two words"
   ending_after_slash    | "write bonito/bonita for bonito/a, or put the shorter word first"
+  words_run_together    | "add a space after a comma or dots between words, as in ne... pas"
   bad_ending            | "[ and ] go around the last letters of one word, as in bonit[o]/bonit[a]"
 }
 
 pub fn parse(text: Str) -> Answer {
+  if runs_words_together(text) { fail NotationError.words_run_together }
   Answer { phrases: text.split(';').map(phrase => parse_phrase(phrase)) }
 }
+
+// Normalizing drops punctuation and puts no space in its place, so ne...pas would be "nepas".
+fn runs_words_together(text: Str) -> Bool {
+  // An accent belongs to its letter, and an ending's brackets aren't part of the word.
+  chars = text.char_list().filter(c => not is_combining(c) and c is not '[' | ']')
+  gaps = chars.split_where(c => unicode.is_letter(c))
+  gaps.size > 2 and gaps[1..gaps.size - 1].any(gap => {
+    gap is [','] | ['…'] or (gap.size >= 2 and gap.all(c => c == '.'))
+  })
+}
+
+fn is_combining(c: Char) -> Bool { unicode.category(c) is :nonspacing_mark | :spacing_mark }
 
 fn parse_phrase(text: Str) -> Phrase {
   var groups = List<Group>(), rest = text

@@ -88,6 +88,10 @@ test "a choice is refused just when it looks like an ending, wherever it is" {
   }
 }
 
+test "punctuation that doesn't run words together still loads" {
+  expect reread("ne... pas; z.B.; 3,5; ...y, tú…") == "ne pas; zb; 35; y tú"
+}
+
 // Each of these says whether it has a letter on the side of the gap.
 const before_gap: List<(Str, Bool)> = [
   ("ne", true),
