@@ -55,6 +55,28 @@ test "a wrong answer says what's wrong" with scenarios {
   })
 }
 
+test "a deck's word is wrong, even where an apostrophe joins it to another" with scenarios {
+  with_tool(() => {
+    write_file(
+      "french",
+      """
+        id,prompt,answer
+        friend,the friend (m),l'ami
+        girlfriend,friend (f),amie
+        angel,angel,ange
+        angle,the angle,l'angle
+        hungry,I'm hungry,j'ai faim
+        """,
+    )
+    expect run_command("mark french girlfriend ami")
+      == failed("wrong: amie\n  ami for amie (a word from the card \"friend\")\n")
+    expect run_command("mark french angle \"l'ange\"")
+      == failed("wrong: l'angle\n  l'ange for l'angle (a word from the card \"angel\")\n")
+    expect run_command("mark french angle \"l'agnle\"")
+      == passed("typo: l'angle\n  l'agnle for l'angle (two letters swapped)\n")
+  })
+}
+
 test "after --, an answer is never taken for an option" with scenarios {
   with_tool(() => {
     write_file("suffixes", "id,prompt,answer\nsmall,,-ito\n")
