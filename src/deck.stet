@@ -3,6 +3,7 @@ import csv
 import ./answer { Answer, is_on_card }
 import ./notation
 import ./sheet
+import ./spelling { has_part }
 
 pub data Card { id: Text, prompt: Text, answer: Answer }
 
@@ -20,7 +21,13 @@ spec fn is_on_a_card(cards: Map<Text, Card>, text: Str) -> Bool {
   any _, card in cards { is_on_card(card.answer, text) }
 }
 
+spec fn is_part_on_a_card(cards: Map<Text, Card>, part: Str) -> Bool {
+  any word: Text { is_on_a_card(cards, word) and has_part(word, part) }
+}
+
 pub spec fn is_in_deck(deck: Deck, text: Str) -> Bool { is_on_a_card(deck.cards, text) }
+
+pub spec fn is_part_in_deck(deck: Deck, part: Str) -> Bool { is_part_on_a_card(deck.cards, part) }
 
 // Returns the id of the first card that has this word anywhere in its answer.
 pub fn Deck.card_with(self, word: Str) -> Str? {

@@ -1,9 +1,10 @@
 // Decides whether one step of an alignment is right, a slip or a real mistake.
 import ./alignment { Step }
 import ./answer { Word }
-import ./deck { Deck, is_in_deck }
+import ./deck { Deck, is_in_deck, is_part_in_deck }
 import ./keyboard { Keyboard }
 import ./slips { Slip, find_slip, is_one_edit, is_slip }
+import ./spelling { has_part }
 
 pub type Mistake = wrong_ending | other_word(card: Text) | wrong_word | missing_word | extra_word
 pub type Finding = right | slip(Slip) | missing_space | mistake(Mistake)
@@ -24,12 +25,27 @@ pub spec fn is_excusable(deck: Deck, card_words: [Word], typed: Str) -> Bool {
   }
 }
 
+// No word of the deck has come in as a part of the typed one, unless it was meant.
+pub spec fn adds_no_deck_part(deck: Deck, typed: Str, meant: [Str]) -> Bool {
+  every part: Text {
+    if has_part(typed, part) and is_part_in_deck(deck, part) {
+      any word in meant { has_part(word, part) }
+    }
+  }
+}
+
 pub spec fn is_harmless(deck: Deck, card_words: [Word], step: Step) -> Bool {
   match step {
     :paired(typed, meant) => {
-      typed == meant or (is_one_edit(meant, typed) and is_excusable(deck, card_words, typed))
+      typed == meant
+        or (is_one_edit(meant, typed)
+          and is_excusable(deck, card_words, typed)
+          and adds_no_deck_part(deck, typed, [meant]))
     }
-    :joined(first, second) => is_excusable(deck, card_words, first + second)
+    :joined(first, second) => {
+      is_excusable(deck, card_words, first + second)
+        and adds_no_deck_part(deck, first + second, [first, second])
+    }
     :missing(_) | :extra(_) => false
   }
 }
@@ -44,7 +60,8 @@ pub spec fn is_at_most_a_slip(
 ) -> Bool {
   typed == meant
     or (is_slip(keyboard, meant.char_list(), typed.char_list())
-      and is_excusable(deck, card_words, typed))
+      and is_excusable(deck, card_words, typed)
+      and adds_no_deck_part(deck, typed, [meant]))
 }
 
 // `card_words` is every word of the card that's being answered.

@@ -21,8 +21,10 @@ table vocabulary(keyboard: Keyboard) -> Str {
 // These have four characters or more, but fewer letters.
 const short_words = "j'ai t'a|s 10km n-te а-ля"
 
-fn entries(keyboard: Keyboard) -> List<Entry> {
-  "{vocabulary(keyboard)} {short_words}".words().map(word => {
+fn entries(keyboard: Keyboard) -> List<Entry> { entries_in("{vocabulary(keyboard)} {short_words}") }
+
+fn entries_in(list: Str) -> List<Entry> {
+  list.words().map(word => {
     (stem, ending) = word.cut('|')
     Entry { stem, ending: ending else "" }
   })
@@ -122,6 +124,49 @@ test "every single edit of every real word agrees with the model" {
       typed = Look.all[at % Look.all.size].typed(edited)
       expect (word, typed, verdict(cards, 0, keyboard, typed))
         == (word, typed, plain.verdict([[word]], [word], [edited]))
+    }
+  }
+}
+
+// ## Words with apostrophes
+
+// A slip in one of these, or a missing space after it, often gives a part of another.
+const elisions = """
+  l'ami amie ami|s d'amie ange l'angle lame la l'a qu'elle quelle que l' quel'un po' bien
+  aujourd'hui huit grand-père pères
+  """
+
+test "every slip agrees with the model, whichever other word is in the deck" {
+  set_time_limit(120s)
+  keyboard = each(Keyboard.qwerty, Keyboard.azerty)  // Only azerty has a key for the apostrophe.
+  plain = Model(keyboard)
+  words = entries_in(elisions)
+  for word in words {
+    slips = edits(keyboard, word.text()).filter(edited => plain.is_slip(word, edited))
+    for id, other in words {
+      look = Look.all[id % Look.all.size]
+      cards = read_deck([look.notation(word), look.notation(other)])
+      for typed in slips {
+        expect (word, other, typed, verdict(cards, 0, keyboard, typed))
+          == (word, other, typed, plain.verdict([[word]], [word, other], [typed]))
+      }
+    }
+  }
+}
+
+test "every missing space agrees with the model, whichever other word is in the deck" {
+  set_time_limit(120s)
+  plain = Model(:qwerty)
+  words = entries_in(elisions)
+  for first in words {
+    for second in words {
+      answer = "{Look.plain.notation(first)} {Look.plain.notation(second)}"
+      typed = first.text() + second.text()
+      for other in words {
+        cards = read_deck([answer, Look.plain.notation(other)])
+        expect (answer, other, verdict(cards, 0, :qwerty, typed))
+          == (answer, other, plain.verdict([[first, second]], [first, second, other], [typed]))
+      }
     }
   }
 }

@@ -88,6 +88,16 @@ fn spoils_ending(meant: Entry, typed: Str) -> Bool {
       .any(change => change.end > bracket or change.start == bracket)
 }
 
+fn parts(word: Str) -> List<Str> {
+  unicode.split_where(word, c => c == '\'').filter(p => p != "")
+}
+
+fn has_other_part(deck: [Entry], typed: Str, meant: [Text]) -> Bool {
+  parts(typed).any(part => {
+    deck.any(word => parts(word.text()).has(part)) and not meant.any(word => parts(word).has(part))
+  })
+}
+
 // `answers` is all that the card allows, written out, and `deck` is every word of every card.
 pub fn Model.verdict(self, answers: [List<Entry>], deck: [Entry], typed: [Text]) -> Verdict {
   if answers.any(answer => answer.map(word => word.text()) == typed) { return :correct }
@@ -101,14 +111,19 @@ pub fn Model.verdict(self, answers: [List<Entry>], deck: [Entry], typed: [Text])
     words = answer.map(word => word.text())
     if words.size == typed.size {
       differing = List.filled_by(words.size, at => at).filter(at => typed[at] != words[at])
-      if differing.all(at => @is_slip(answer[at], typed[at]) and not is_real_mistake[at]) {
-        return :typo
-      }
+      are_slips = differing.all(at => {
+        @is_slip(answer[at], typed[at])
+          and not is_real_mistake[at]
+          and not has_other_part(deck, typed[at], [words[at]])
+      })
+
+      if are_slips { return :typo }
     }
 
     for at in 1..words.size {
       joined = words[..at - 1] + [words[at - 1] + words[at]] + words[at + 1..]
-      if joined == typed and not is_real_mistake[at - 1] { return :typo }
+      if joined != typed or is_real_mistake[at - 1] { continue }
+      if not has_other_part(deck, typed[at - 1], words[at - 1..at + 1]) { return :typo }
     }
   }
 
