@@ -11,12 +11,11 @@ SPEC.md is a brief, so these were decided here.
   - Punctuation is removed with no space in its place. "uno,dos,tres" is wrong for `uno, dos, tres`, and "35" is correct for `3,5`.
   - Some capitals don't lower to the card's letters. "İyi" is wrong for `iyi`, and "STRASSE" for `straße`.
   - Single quotes are apostrophes, and ´ isn't. "hola" is wrong for `‘hola’`, and "l´eau" for `l'eau`.
-- **Are a prompt's words, or the parts of `l'ami`, words in the deck?** No. So "problem" is a typo for `problema` even if that's the prompt, and "ami" is one for `amie` with `l'ami` in the deck. Counting them would also fail more real slips.
 
 ## Rules that must always hold
 1. If I type an answer that the card allows, I'm marked correct, whatever else is in the deck.
 2. If I get a protected ending wrong, it's never let off as a typo.
-3. If I type a different word from my deck, it's never let off as a slip.
+3. If I type a different word from my deck, it's never let off as a slip, even where an apostrophe joins it to another.
 4. If my thumb only slipped, I'm not failed.
 5. A word is listed as wrongly learned exactly when the old marks say that I've learned it and the new ones don't.
 6. My deck and my saved attempts are never changed.
@@ -24,6 +23,8 @@ SPEC.md is a brief, so these were decided here.
 ## Other rules
 - A slip that could be on either side of an ending's bracket counts as in the ending, so "comio" and "commo" are both wrong for `com[o]`. So is a stress mark that's added right at the bracket.
 - An ending that's protected in one place on a card is protected wherever that word is on the card.
+- The reason `a word from the card "…"` names the first card that has the whole typed word, or else the first that has its first part that wasn't meant. It's given even for a word that was nowhere near a slip.
+- A prompt's words aren't words in the deck, so "problem" is a typo for `problema` even if that's the prompt.
 - Digits, and letters that the chosen keyboard doesn't have, are never slips.
 - A stress mark, as in соба́ка, is an accent like any other, and doesn't count toward a word's four letters. So is the dot that İ keeps in lower case.
 - Apostrophes, hyphens and digits don't count toward the four either, so "j'ai" and "10km" have to be exact.

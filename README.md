@@ -34,6 +34,8 @@ Case, extra spaces and punctuation are ignored, but accents, apostrophes and hyp
 ## Typos
 Each word of four letters or more may have one slip: a neighboring key, a wrong or missing accent, two letters swapped, a dropped letter, or an extra one that repeats or neighbors the key beside it. One missing space is a slip too, if all else is right. Nothing is a slip if it touches a protected ending, or gives a word that's in any card's answer.
 
+That goes for a word's parts too, which are the pieces that its apostrophes separate. Nothing is a slip if it has a part that wasn't in what you meant, and that's a part of any word in any card's answer. So with `l'ami` and `ange` in the deck, "ami" is wrong for `amie`, and "l'ange" for `l'angle`, but "l'agnle" is a typo. Hyphens don't make parts, and prompts don't count.
+
 ## What's proved
 **Marking.** These hold for any deck and answer, once they've been read and normalized.
 - An answer is marked correct exactly when its card allows it.

@@ -3,12 +3,15 @@ import csv
 import ./answer { Answer, is_on_card }
 import ./notation
 import ./sheet
-import ./spelling { has_part }
+import ./spelling { has_part, parts }
 
 pub data Card { id: Text, prompt: Text, answer: Answer }
 
-// `cards` is by id, in the file's order. `owners` gives the first card that has each word.
-pub type Deck { pub readonly cards: Map<Text, Card> = Map(), owners: Map<Text, Text> = Map() }
+pub type Deck {
+  pub readonly cards: Map<Text, Card> = Map(),  // by id, in the file's order
+  owners: Map<Text, Text> = Map(),              // the first card that has each word
+  part_owners: Map<Text, Text> = Map(),         // the first card that has each part of a word
+}
   // No word of any card is missing from the index.
   claim every word: Text {
     if is_on_a_card(@cards, word) { @owners.has(word) }
@@ -16,6 +19,9 @@ pub type Deck { pub readonly cards: Map<Text, Card> = Map(), owners: Map<Text, T
 
   // Nor does it have any others, which would make slips into mistakes.
   claim every word, _ in @owners { is_on_a_card(@cards, word) }
+
+  // The same goes for the words' parts.
+  claim every part: Text { @part_owners.has(part) == is_part_on_a_card(@cards, part) }
 
 spec fn is_on_a_card(cards: Map<Text, Card>, text: Str) -> Bool {
   any _, card in cards { is_on_card(card.answer, text) }
@@ -36,10 +42,21 @@ pub fn Deck.card_with(self, word: Str) -> Str? {
   @owners.get(word)
 }
 
+// Returns the id of the first card that has this as a part of any word in its answer.
+pub fn Deck.card_with_part(self, part: Str) -> Str? {
+  claim (result is not none) == is_part_in_deck(self, part)
+
+  @part_owners.get(part)
+}
+
 fn Deck.add(edit self, take card: Card) {
   require not @cards.has(card.id)
 
-  for word in card.answer.words() { _ = @owners.get_or_insert(word.text, card.id) }
+  for word in card.answer.words() {
+    _ = @owners.get_or_insert(word.text, card.id)
+    for part in parts(word.text) { _ = @part_owners.get_or_insert(part, card.id) }
+  }
+
   @cards[card.id] = card
 }
 

@@ -13,6 +13,13 @@ test "every word of every card can be found" {
   expect deck.card_with(each("perr", "dog", "")) is none
 }
 
+test "apostrophes make parts, but hyphens don't, and a prompt has none" {
+  deck = read("{header}friend,pal,l'ami\nmaybe,,peut-être\nbit,,un po'\nagain,,ami\n")
+  expect deck.card_with_part(each("l", "ami")) == "friend"
+  expect deck.card_with_part(each("un", "po")) == "bit"
+  expect deck.card_with_part(each("l'ami", "peut", "pal", "")) is none
+}
+
 test "a bad card is refused with its line" {
   expect read("{header}a,,uno\na,,dos\n") fails InvalidCard {
     line: 3,

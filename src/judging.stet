@@ -4,7 +4,7 @@ import ./answer { Word }
 import ./deck { Deck, is_in_deck, is_part_in_deck }
 import ./keyboard { Keyboard }
 import ./slips { Slip, find_slip, is_one_edit, is_slip }
-import ./spelling { has_part }
+import ./spelling { has_part, parts }
 
 pub type Mistake = wrong_ending | other_word(card: Text) | wrong_word | missing_word | extra_word
 pub type Finding = right | slip(Slip) | missing_space | mistake(Mistake)
@@ -74,24 +74,40 @@ pub fn judge(deck: Deck, card_words: [Word], keyboard: Keyboard, step: Step) -> 
   match step {
     :paired(typed, meant) if typed == meant => :right
     :paired(typed, meant) => match find_slip(keyboard, meant, typed) {
-      some(slip) => objection(deck, card_words, typed) else :slip(slip)
+      some(slip) => objection(deck, card_words, typed, [meant]) else :slip(slip)
       none => :mistake(name_mistake(deck, card_words, typed, meant))
     }
-    :joined(first, second) => objection(deck, card_words, first + second) else :missing_space
+    :joined(first, second) => {
+      objection(deck, card_words, first + second, [first, second]) else :missing_space
+    }
     :missing(_) => :mistake(:missing_word)
     :extra(_) => :mistake(:extra_word)
   }
 }
 
 // Returns why this word can't be let off, however much it looks like a slip.
-fn objection(deck: Deck, card_words: [Word], typed: Str) -> Finding? {
-  claim (result is none) == is_excusable(deck, card_words, typed)
+fn objection(deck: Deck, card_words: [Word], typed: Str, meant: [Str]) -> Finding? {
+  claim (result is none)
+    == (is_excusable(deck, card_words, typed) and adds_no_deck_part(deck, typed, meant))
 
   if card_words.any(word => changes_ending(word, typed) and is_one_edit(word.text, typed)) {
     return :mistake(:wrong_ending)
   }
 
-  :mistake(:other_word(try deck.card_with(typed)))
+  :mistake(:other_word(try source_card(deck, typed, meant)))
+}
+
+// Returns the first card that has the typed word, or else the first of its parts that wasn't meant.
+fn source_card(deck: Deck, typed: Str, meant: [Str]) -> Text? {
+  claim (result is none) == (not is_in_deck(deck, typed) and adds_no_deck_part(deck, typed, meant))
+
+  if deck.card_with(typed) is some(card) { return card }
+  for part in parts(typed) {
+    card = deck.card_with_part(part) else continue
+    if not meant.any(word => parts(word).has(part)) { return card }
+  }
+
+  none
 }
 
 fn changes_ending(word: Word, typed: Str) -> Bool {
@@ -107,5 +123,5 @@ fn name_mistake(deck: Deck, card_words: [Word], typed: Str, meant: Str) -> Mista
 
   if has_only_the_stem { return :wrong_ending }
   if card_words.any(word => word.text == typed) { return :wrong_word }
-  if deck.card_with(typed) is some(card) { :other_word(card) } else { :wrong_word }
+  if source_card(deck, typed, [meant]) is some(card) { :other_word(card) } else { :wrong_word }
 }

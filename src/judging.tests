@@ -38,6 +38,20 @@ test "a word from the deck isn't a slip" {
   expect judged("si no", :joined("si", "no")) == :mistake(:other_word("but"))
 }
 
+test "the card that's named is the first with the whole word, or else with its first new part" {
+  answer = "d'ange\nfriend,,l'ami\npal,,ami\nangel,,ange"
+  expect judged("amie; {answer}", :paired("ami", "amie")) == :mistake(:other_word("pal"))
+  expect judged("l'angle; {answer}", :paired("l'ange", "l'angle")) == :mistake(:other_word("asked"))
+  expect judged("perro", :paired("x'sino'perro", "perro")) == :mistake(:other_word("but"))
+  expect judged("amie; {answer}", :paired("l'ange", "amie")) == :mistake(:other_word("friend"))
+}
+
+test "a part that was meant is no objection, even in two words run together" {
+  expect judged("l'sinos", :paired("l'snos", "l'sinos")) == :slip(:dropped_letter)
+  expect judged("de l'sino", :joined("de", "l'sino")) == :missing_space
+  expect judged("si no'a", :joined("si", "no'a")) == :mistake(:other_word("but"))
+}
+
 test "a mistake is named" {
   expect judged("habl[o]", :paired("hablamos", "hablo")) == :mistake(:wrong_ending)
   expect judged("habl[o]", :paired("digo", "hablo")) == :mistake(:wrong_word)

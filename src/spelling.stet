@@ -8,3 +8,9 @@ pub fn letter_count(word: [Char]) -> Size { word.count(c => unicode.is_letter(c)
 pub spec fn has_part(word: [u8], part: [u8]) -> Bool {
   part.size > 0 and word.parts('\'').has(part)
 }
+
+pub fn parts(word: Str) -> List<Str> {
+  claim every part: Text { result.has(part) == has_part(word, part) }
+
+  word.split('\'').filter(part => not part.is_empty())
+}
