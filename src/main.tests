@@ -92,6 +92,22 @@ test "the keyboard can be chosen" with scenarios {
   })
 }
 
+test "a letter with a key of its own isn't another with an accent" with scenarios {
+  with_tool(() => {
+    write_file("words", "id,prompt,answer\nyour,,твой\nmothers,,Mütter\nnice,,schön\n")
+    expect run_command("mark --keyboard russian words your твои")
+      == failed("wrong: твой\n  твои for твой (wrong word or spelling)\n")
+    expect run_command("mark --keyboard qwertz words mothers Mutter").exit_code == 1
+    expect run_command("mark --keyboard qwertz words nice schon")
+      == passed("typo: schön\n  schon for schön (a neighboring key)\n")
+
+    write_file("words", "id,prompt,answer\na,,una/un\ngo,,mañana voy a/hacia casa\n")
+    expect run_command("mark --keyboard spanish words go manana voy a casa").exit_code == 1
+    expect run_command("mark words go manana voy a casa")
+      == passed("typo: mañana voy a casa\n  manana for mañana (an accent)\n")
+  })
+}
+
 test "bad input is refused, and says where" with scenarios {
   with_tool(() => {
     expect run_command("mark none dog perro") == refused("none: no such file or folder")
