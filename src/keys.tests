@@ -48,3 +48,14 @@ pub fn entries(list: Str) -> List<(Char, List<Char>)> {
 pub fn neighbors(keyboard: Keyboard) -> Map<Char, List<Char>> {
   Map.of_pairs(entries(touching(keyboard)))
 }
+
+// Returns each letter that the keyboard has, and the key that it's on.
+pub fn letters(keyboard: Keyboard) -> Map<Char, Char> {
+  var found = Map.of(neighbors(keyboard).keys(), key => (key, key))
+  for (base, accented) in entries(held) {
+    if not found.has(base) { continue }
+    for letter in accented { _ = found.get_or_insert(letter, base) }
+  }
+
+  found
+}

@@ -69,9 +69,7 @@ pub fn Model.is_slip(self, meant: Entry, typed: Str) -> Bool {
     taken = word[change.start..change.end]
     if (taken + change.put).all(is_stress) { return taken.size < 2 and takes_stress }
     if change.put is [put] {
-      if taken is [was] {
-        return @are_near(was, put) or (@has_key(was) and @base(was) == @base(put))
-      }
+      if taken is [was] { return @are_near(was, put) }
 
       beside = word[..change.start].last_items(1) + word[change.start..].first_items(1)
       return beside.any(c => @are_near(c, put))

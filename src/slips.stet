@@ -99,7 +99,6 @@ spec fn is_slip_by(keyboard: Keyboard, meant: [Char], change: Edit, typed: [Char
   gives(meant, change, typed) and match change {
     :replaced(at) => {
       keyboard.are_near(meant[at], typed[at])
-        or (keyboard.can_type(meant[at]) and base_letter(meant[at]) == base_letter(typed[at]))
         or (is_accent_on_key(keyboard, meant, at) and is_accent(typed[at]))
     }
     :swapped(at) => may_slip(keyboard, meant[at]) and may_slip(keyboard, meant[at + 1])

@@ -1,3 +1,5 @@
+import ./keys
+
 test "each kind of slip is named" {
   expect find_slip(:qwerty, "perro", "pwrro") == :near_key
   expect find_slip(:qwerty, "canción", "cancion") == :accent
@@ -24,6 +26,27 @@ test "the keyboard decides what's near" {
   expect find_slip(:azerty, "merci", "mzrci") == :near_key
   expect find_slip(:qwerty, "merci", "mzrci") is none
   expect find_slip(:russian, "собака", "собпка") == :near_key
+}
+
+test "one letter for another is an accent on the same key, and a slip on one that touches it" {
+  keyboard = each(Keyboard.all)
+  neighbors = keys.neighbors(keyboard)
+  letters = keys.letters(keyboard)
+  for meant, meant_key in letters {
+    for typed, typed_key in letters {
+      if typed == meant { continue }
+      expected: Slip? = if typed_key == meant_key {
+        :accent
+      } else if neighbors[meant_key].has(typed_key) {
+        :near_key
+      } else {
+        none
+      }
+
+      expect (meant, typed, find_slip(keyboard, "word{meant}", "word{typed}"))
+        == (meant, typed, expected)
+    }
+  }
 }
 
 test "digits and syllables are never slips" {
