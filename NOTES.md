@@ -6,7 +6,6 @@ SPEC.md is a brief, so these were decided here.
 - **Where do past marks come from?** From the attempts file if it has them. Otherwise the old check is run again, against the card's first answer written in full, since the old program knew only one answer for each card. The report doesn't say which, so marks in a column with another name, such as `result`, go unnoticed.
 - **Is "a different word in the deck" a whole answer, or any word of one?** Any word, which is the stricter reading: with "pero" in the deck, "el pero" is wrong for "el perro".
 - **Does the old normalizing drop accents?** No. If it did, "hablo" and "habló" would be the same, and that ending couldn't be protected.
-- **Is a letter with a key of its own still "an accent"?** Yes, so и for й is a typo, like n for ñ on the Spanish keyboard and a for ä on qwertz. A teacher might call those spelling mistakes: "твои" passes for "твой", and "schon" for "schön", unless the ending is protected or the deck has both.
 - **Should the old normalizing be mended?** The spec says to keep it, so these stay, though each can give an unfair mark. Mending it in the Python module would also change the old marks that are worked out again.
   - Punctuation is removed with no space in its place. "uno,dos,tres" is wrong for `uno, dos, tres`, and "35" is correct for `3,5`.
   - Some capitals don't lower to the card's letters. "İyi" is wrong for `iyi`, and "STRASSE" for `straße`.
@@ -28,7 +27,8 @@ SPEC.md is a brief, so these were decided here.
 - Digits, and letters that the chosen keyboard doesn't have, are never slips.
 - A stress mark, as in соба́ка, is an accent like any other, and doesn't count toward a word's four letters. So is the dot that İ keeps in lower case.
 - Apostrophes, hyphens and digits don't count toward the four either, so "j'ai" and "10km" have to be exact.
-- ß, æ, ø, œ, ł, đ, ı, й and ъ count as s, a, o, o, l, d, i, и and ь with an accent.
+- A letter with no key of its own is on the key of its plain letter. ß, æ, ø, œ, ł, đ, ı, ё and ъ are on those of s, a, o, o, l, d, i, е and ь. A stress or tone mark on ü leaves it on ü's key.
+- Letters with keys of their own are different letters, so "твои" is wrong for `твой`, and on qwertz "schon" for `schön` is a neighboring key.
 - An extra space inside a word is a mistake, and so is a space for a hyphen.
 - A one-letter word that's run on to a protected ending counts as a wrong ending, so "hablara" is wrong for `habl[ar] a`.
 - An empty answer is wrong, and a card whose words are all optional is refused.

@@ -14,7 +14,7 @@ pub table Keyboard | rows: Str {
 data Key { row: Int, across: Int }
 
 // Returns the letter whose key is held down to get this one. Most letters are their own.
-pub fn base_letter(letter: Char) -> Char {
+fn base_letter(letter: Char) -> Char {
   // The accent comes off first, since ǣ leaves æ, which is itself held down for.
   bare = unicode.nfd("{letter}").char_list()[0]
   match bare {
@@ -38,9 +38,15 @@ fn Keyboard.own_key(self, letter: Char) -> Key? {
   none
 }
 
-fn Keyboard.key(self, letter: Char) -> Key? { @own_key(letter) else @own_key(base_letter(letter)) }
+fn Keyboard.key(self, letter: Char) -> Key? {
+  // Normalizing makes one character of ü and a stress or tone mark, which doesn't change its key.
+  unmarked = if letter is 'ǖ' | 'ǘ' | 'ǚ' | 'ǜ' { 'ü' } else { letter }
+  @own_key(unmarked) else @own_key(base_letter(letter))
+}
 
 pub fn Keyboard.can_type(self, letter: Char) -> Bool { @key(letter) is not none }
+
+pub fn Keyboard.share_a_key(self, a: Char, b: Char) -> Bool { @can_type(a) and @key(a) == @key(b) }
 
 // Says whether the letters are on the same key, or on keys that touch, even at a corner.
 pub fn Keyboard.are_near(self, a: Char, b: Char) -> Bool {

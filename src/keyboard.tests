@@ -37,9 +37,11 @@ test "no plain letter is taken for another with an accent" {
 test "every accented letter without a key has the neighbors of its base letter" {
   keyboard = each(Keyboard.all)
   neighbors = keys.neighbors(keyboard)
+  placed = keys.letters(keyboard)
   for (base, letters) in keys.entries(keys.held) {
-    expected = neighbors.get(base).map(around => around + [base]) else []
     for letter in letters.filter(letter => not neighbors.has(letter)) {
+      held_key = placed.get(letter) else base
+      expected = neighbors.get(held_key).map(around => around + [held_key]) else []
       found = neighbors.keys().filter(key => keyboard.are_near(letter, key))
       expect (letter, found.sorted()) == (letter, expected.sorted())
       expect keyboard.can_type(letter) == neighbors.has(base)

@@ -40,6 +40,9 @@ pub const held = """
   o:òóôõöōőơøǿœ r:ŕř s:śŝşšșß t:ţťț u:ùúûüūŭůűųưǘ w:ŵ y:ýÿŷ z:źżž е:ё и:й ь:ъ
   """
 
+// These are on ü's key, where it has one.
+pub const marked_umlauts = "ǖǘǚǜ"
+
 // Returns the pairs in one of the lists above.
 pub fn entries(list: Str) -> List<(Char, List<Char>)> {
   list.words().map(entry => (entry.char_list()[0], copy entry.char_list()[2..]))
@@ -52,6 +55,10 @@ pub fn neighbors(keyboard: Keyboard) -> Map<Char, List<Char>> {
 // Returns each letter that the keyboard has, and the key that it's on.
 pub fn letters(keyboard: Keyboard) -> Map<Char, Char> {
   var found = Map.of(neighbors(keyboard).keys(), key => (key, key))
+  if found.has('ü') {
+    for letter in marked_umlauts.chars { found[letter] = 'ü' }
+  }
+
   for (base, accented) in entries(held) {
     if not found.has(base) { continue }
     for letter in accented { _ = found.get_or_insert(letter, base) }

@@ -10,19 +10,14 @@ pub data Entry { stem: Text, ending: Text }
 
 pub fn Entry.text(self) -> Text { "{@stem}{@ending}" }
 
-pub type Model { neighbors: Map<Char, List<Char>>, bases: Map<Char, Char> }
+pub type Model { neighbors: Map<Char, List<Char>>, letters: Map<Char, Char> }
 
 pub fn Model.new(keyboard: Keyboard) -> Model {
-  held = keys.entries(keys.held).flat_map(((base, letters)) => letters.map(each => (each, base)))
-  Model { neighbors: keys.neighbors(keyboard), bases: Map.of_pairs(held) }
-}
-
-fn Model.base(self, letter: Char) -> Char {
-  @bases.get(letter) else unicode.nfd("{letter}").char_list()[0]
+  Model { neighbors: keys.neighbors(keyboard), letters: keys.letters(keyboard) }
 }
 
 fn Model.key(self, letter: Char) -> Char {
-  if @neighbors.has(letter) { letter } else { @base(letter) }
+  @letters.get(letter) else unicode.nfd("{letter}").char_list()[0]
 }
 
 fn Model.has_key(self, letter: Char) -> Bool { @neighbors.has(@key(letter)) }

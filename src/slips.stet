@@ -1,6 +1,6 @@
 // Says whether a thumb could have turned one word into another. It knows nothing of cards.
 import unicode
-import ./keyboard { Keyboard, base_letter }
+import ./keyboard { Keyboard }
 import ./spelling { letter_count }
 
 // In a shorter word, one letter is too much of the word to guess that the rest was known.
@@ -138,7 +138,7 @@ pub fn find_slip(keyboard: Keyboard, meant_word: Str, typed_word: Str) -> Slip? 
     :dropped(at) if has_accent_at(keyboard, meant, at) => :accent
     :added(at) if has_accent_at(keyboard, typed, at) => :accent
     :replaced(at) if has_accent_at(keyboard, meant, at) and is_accent(typed[at]) => :accent
-    :replaced(at) if is_same_letter(keyboard, meant[at], typed[at]) => :accent
+    :replaced(at) if keyboard.share_a_key(meant[at], typed[at]) => :accent
     :replaced(at) if keyboard.are_near(meant[at], typed[at]) => :near_key
     :swapped(at) if meant[at..at + 2].all(c => is_spelling(keyboard, c)) => :swapped
     :dropped(at) if is_spelling(keyboard, meant[at]) => :dropped_letter
@@ -159,10 +159,6 @@ fn has_accent_at(keyboard: Keyboard, word: [Char], at: Size) -> Bool {
   is_accent(word[at])
     and word[..at].last_where(c => not is_accent(c)) is some(letter)
     and keyboard.can_type(letter)
-}
-
-fn is_same_letter(keyboard: Keyboard, a: Char, b: Char) -> Bool {
-  keyboard.can_type(a) and base_letter(a) == base_letter(b)
 }
 
 // A digit, or a character that stands for a whole syllable, carries too much to be let off.

@@ -49,6 +49,14 @@ test "one letter for another is an accent on the same key, and a slip on one tha
   }
 }
 
+test "ё, ъ, ß and a stress mark on ü are accents, as they have no keys of their own" {
+  expect find_slip(:russian, "ёлка", "елка") == :accent
+  expect find_slip(:russian, "объём", "обьём") == :accent
+  expect find_slip(:qwertz, "groß", "gros") == :accent
+  expect find_slip(:qwertz, "mǘtter", "mütter") == :accent
+  expect find_slip(:qwertz, "mǘtter", "mutter") is none
+}
+
 test "digits and syllables are never slips" {
   expect find_slip(:qwerty, "1984", each("1985", "198", "1948", "19844")) is none
   expect find_slip(:qwerty, "안녕하세요", each("안녕하세", "안녕하서요")) is none
