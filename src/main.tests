@@ -55,6 +55,31 @@ test "a wrong answer says what's wrong" with scenarios {
   })
 }
 
+test "a dropped apostrophe is a slip, even in a short word" with scenarios {
+  with_tool(() => {
+    write_file(
+      "french",
+      """
+        id,prompt,answer
+        friend,the friend (m),l'ami
+        girlfriend,friend (f),amie
+        angel,angel,ange
+        angle,the angle,l'angle
+        hungry,I'm hungry,j'ai faim
+        see,I see the angle,je vois l'angle que j'ai
+        """,
+    )
+    expect run_command("mark french see \"je vois l'agnle que jai\"") == passed("""
+      typo: je vois l'angle que j'ai
+        l'agnle for l'angle (two letters swapped)
+        jai for j'ai (a dropped letter)
+
+      """)
+    expect run_command("mark french hungry \"n'ai faim\"")
+      == failed("wrong: j'ai faim\n  n'ai for j'ai (wrong word or spelling)\n")
+  })
+}
+
 test "a deck's word is wrong, even where an apostrophe joins it to another" with scenarios {
   with_tool(() => {
     write_file(
