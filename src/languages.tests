@@ -19,7 +19,7 @@ table vocabulary(keyboard: Keyboard) -> Str {
 }
 
 // These have four characters or more, but fewer letters.
-const short_words = "j'ai t'a|s 10km n-te а-ля"
+const short_words = "j'ai t'a|s j|'ai po' 'em o'1 4'x м'яч я\u{301}'ю 10km n-te а-ля"
 
 fn entries(keyboard: Keyboard) -> List<Entry> { entries_in("{vocabulary(keyboard)} {short_words}") }
 

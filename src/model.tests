@@ -58,10 +58,15 @@ fn changes(meant: [Char], typed: [Char]) -> List<Change> {
 
 pub fn Model.is_slip(self, meant: Entry, typed: Str) -> Bool {
   word = meant.text().char_list()
-  word.count(is_letter) >= 4 and changes(word, typed.char_list()).any(change => {
+  changes(word, typed.char_list()).any(change => {
     letters_before = word[..change.start].filter(c => not is_stress(c))
     takes_stress = letters_before.last() is some(letter) and @has_key(letter)
     taken = word[change.start..change.end]
+    is_between_letters = letters_before.last_items(1).any(is_letter)
+      and word[change.end..].first_items(1).any(is_letter)
+    if taken == ['\''] and change.put.is_empty() and is_between_letters { return true }
+    if word.count(is_letter) < 4 { return false }
+
     if (taken + change.put).all(is_stress) { return taken.size < 2 and takes_stress }
     if change.put is [put] {
       if taken is [was] { return @are_near(was, put) }

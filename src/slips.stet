@@ -91,8 +91,23 @@ pub fn is_one_edit(meant: Str, typed: Str) -> Bool {
 }
 
 pub spec fn is_slip(keyboard: Keyboard, meant: [Char], typed: [Char]) -> Bool {
-  meant.count(c => unicode.is_letter(c)) >= 4
-    and any change: Edit { is_slip_by(keyboard, meant, change, typed) }
+  any change: Edit {
+    is_slip_by(keyboard, meant, change, typed)
+      and (meant.count(c => unicode.is_letter(c)) >= 4
+        or (change is :dropped(at) and is_inner_apostrophe(meant, at)))
+  }
+}
+
+// It's between two letters, of which the first may have accents.
+spec fn is_inner_apostrophe(word: [Char], at: Int) -> Bool {
+  0 < at < word.size - 1
+    and word[at] == '\''
+    and unicode.is_letter(word[at + 1])
+    and any letter in 0..at {
+      unicode.is_letter(word[letter])
+        and not is_accent(word[letter])
+        and every i in letter + 1..at { is_accent(word[i]) }
+    }
 }
 
 spec fn is_slip_by(keyboard: Keyboard, meant: [Char], change: Edit, typed: [Char]) -> Bool {
