@@ -26,7 +26,7 @@ SPEC.md is a brief, so these were decided here.
 - A prompt's words aren't words in the deck, so "problem" is a typo for `problema` even if that's the prompt.
 - Digits, and letters that the chosen keyboard doesn't have, are never slips.
 - A stress mark, as in соба́ка, is an accent like any other, and doesn't count toward a word's four letters. So is the dot that İ keeps in lower case.
-- Apostrophes, hyphens and digits don't count toward the four either, so "j'ai" and "10km" have to be exact.
+- Apostrophes, hyphens and digits don't count toward the four either, so "n'ai" is wrong for `j'ai`, "10m" for `10km`, and "po" for `po'`.
 - A letter with no key of its own is on the key of its plain letter. ß, æ, ø, œ, ł, đ, ı, ё and ъ are on those of s, a, o, o, l, d, i, е and ь. A stress or tone mark on ü leaves it on ü's key.
 - Letters with keys of their own are different letters, so "твои" is wrong for `твой`, and on qwertz "schon" for `schön` is a neighboring key.
 - An extra space inside a word is a mistake, and so is a space for a hyphen.

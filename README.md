@@ -32,7 +32,7 @@ A slash is always a choice of whole words. So a card is refused if a word of one
 Case, extra spaces and punctuation are ignored, but accents, apostrophes and hyphens count. That's the old module's normalizing, where punctuation doesn't separate words. So a card is refused if it has a comma, `…` or two or more full stops directly between two letters: write `ne... pas` with its space. `z.B.` and `3,5` are each one word. NOTES.md has its other quirks.
 
 ## Typos
-Each word of four letters or more may have one slip: a neighboring key, a wrong or missing accent, two letters swapped, a dropped letter, or an extra one that repeats or neighbors the key beside it. Two letters differ by an accent only if they're on the same key of your keyboard, so "manana" is a typo for `mañana` on qwerty, but wrong on the Spanish keyboard. One missing space is a slip too, if all else is right. Nothing is a slip if it touches a protected ending, or gives a word that's in any card's answer.
+Each word of four letters or more may have one slip: a neighboring key, a wrong or missing accent, two letters swapped, a dropped letter, or an extra one that repeats or neighbors the key beside it. Two letters differ by an accent only if they're on the same key of your keyboard, so "manana" is a typo for `mañana` on qwerty, but wrong on the Spanish keyboard. Leaving out an apostrophe between two letters is a slip in a word of any length, as in "jai" for `j'ai`. One missing space is a slip too, if all else is right. Nothing is a slip if it touches a protected ending, or gives a word that's in any card's answer.
 
 That goes for a word's parts too, which are the pieces that its apostrophes separate. Nothing is a slip if it has a part that wasn't in what you meant, and that's a part of any word in any card's answer. So with `l'ami` and `ange` in the deck, "ami" is wrong for `amie`, and "l'ange" for `l'angle`, but "l'agnle" is a typo. Hyphens don't make parts, and prompts don't count.
 

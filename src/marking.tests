@@ -25,6 +25,12 @@ test "an apostrophe, a hyphen or a digit doesn't make a short word long enough f
   expect verdict(["a-t-il"], "a-til") == :typo
 }
 
+test "a dropped apostrophe is let off, unless an ending or a deck's word rules it out" {
+  expect verdict([each("j'ai", "j'a[i]", "j'[ai]")], "jai") == :typo
+  expect verdict([each("j['ai]", "[j'ai]")], "jai") == :wrong
+  expect verdict(["l'a", each("la", "d'la")], "la") == :wrong
+}
+
 test "one mistake outweighs any slips" {
   expect verdict(["(el) coche roj[o]"], each("cpche roja", "la cpche rojo", "cpche", "")) == :wrong
 }

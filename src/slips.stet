@@ -147,6 +147,7 @@ pub fn find_slip(keyboard: Keyboard, meant_word: Str, typed_word: Str) -> Slip? 
   meant = meant_word.char_list()
   typed = typed_word.char_list()
   change = try single_edit(meant, typed)
+  if change is :dropped(at) and has_inner_apostrophe_at(meant, at) { return :dropped_letter }
   if letter_count(meant) < min_word_letters { return none }
 
   match change {
@@ -174,6 +175,17 @@ fn has_accent_at(keyboard: Keyboard, word: [Char], at: Size) -> Bool {
   is_accent(word[at])
     and word[..at].last_where(c => not is_accent(c)) is some(letter)
     and keyboard.can_type(letter)
+}
+
+fn has_inner_apostrophe_at(word: [Char], at: Size) -> Bool {
+  require at < word.size
+  claim result == is_inner_apostrophe(word, at)
+
+  word[at] == '\''
+    and word[..at].last_where(c => not is_accent(c)) is some(before)
+    and word.get(at + 1) is some(after)
+    and unicode.is_letter(before)
+    and unicode.is_letter(after)
 }
 
 // A digit, or a character that stands for a whole syllable, carries too much to be let off.
