@@ -237,6 +237,53 @@ test "saved marks are read from a column named Mark" with scenarios {
   })
 }
 
+test "the report says where the old marks came from" with scenarios {
+  with_tool(() => {
+    write_file(
+      "german",
+      """
+        id,prompt,answer
+        mothers,the mothers,die Mütter
+        nice,beautiful,schön
+        eg,for example,z.B.
+        either,either or,entweder... oder
+        in,in the,im/ins
+        """,
+    )
+    write_file(
+      "attempts",
+      """
+        date,card,typed,mark,result
+        2026-11-02,mothers,die Mutter,,pass
+        2026-11-02,nice,schon,fail,fail
+        2026-11-03,eg,z.B.,,pass
+        2026-11-03,either,entweder oder,,pass
+        2026-11-04,in,im,,pass
+        """,
+    )
+    expect run_command("remark --keyboard qwertz german attempts") == passed("""
+      Attempts marked again: 5
+                       correct  typo  wrong
+        passed before        3     0      1
+        failed before        0     1      0
+      Old marks: 1 saved, 4 worked out again
+
+      Failed before, but pass now: 1
+        date        card  typed  why
+        2026-11-02  nice  schon  schon for schön (a neighboring key)
+
+      Passed before, but wrong: 1
+        date        card     typed       why
+        2026-11-02  mothers  die Mutter  mutter for mütter (wrong word or spelling)
+
+      Learned after all: none
+
+      Wrongly counted as learned: none
+
+      """)
+  })
+}
+
 test "a bad attempt stops the report" with scenarios {
   with_tool(() => {
     write_file("attempts", "{attempts_file}yesterday,dog,perro\n")
