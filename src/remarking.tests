@@ -58,6 +58,12 @@ fn model_section(title: Str, heading: Str, lines: [Text]) -> Text {
   "{title}: {lines.size}\n{heading}\n{lines.join("\n")}"
 }
 
+fn model_sources(rows: [Row]) -> Text {
+  saved = rows.count(row => row.card != :gone and row.saved is not none)
+  worked_out = rows.count(row => row.card != :gone and row.saved is none)
+  "Old marks: {saved} saved, {worked_out} worked out again"
+}
+
 // Lives through the days in turn, and counts the passes in a row.
 fn model_lists(rows: [Row], streak: Size) -> Text {
   var in_order = List<Row>(), cards = List<Card>()
@@ -95,6 +101,7 @@ fn expect_model_lists(rows: [Row]) {
       expect result.exit_code == 0
       lines = result.stdout.lines().map(line => line.words().list().join(" "))
       expect lines[0] == "Attempts marked again: {rows.count(row => row.card != :gone)}"
+      expect lines[4] == model_sources(rows)
       start = lines.find_where(line => line.starts_with("Learned")) else panic("there's no list")
       expect lines[start..].join("\n") == model_lists(rows, streak)
     }
