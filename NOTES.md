@@ -3,7 +3,7 @@
 ## Open questions about the spec
 SPEC.md is a brief, so these were decided here.
 - **What does "learned" mean?** A card's latest three attempts all passed, and `--streak` changes the three. A typo is a pass.
-- **Where do past marks come from?** From the attempts file if it has them. Otherwise the old check is run again, against the card's first answer written in full, since the old program knew only one answer for each card. The report doesn't say which, so marks in a column with another name, such as `result`, go unnoticed.
+- **Where do past marks come from?** From the attempts file if it has them. Otherwise the old check is run again, against the card's first answer written in full, since the old program knew only one answer for each card. Marks in a column with another name, such as `result`, aren't read, and count as worked out again.
 - **Is "a different word in the deck" a whole answer, or any word of one?** Any word, which is the stricter reading: with "pero" in the deck, "el pero" is wrong for "el perro".
 - **Does the old normalizing drop accents?** No. If it did, "hablo" and "habló" would be the same, and that ending couldn't be protected.
 - **Should the old normalizing be mended?** The spec says to keep it, so these stay, though each can give an unfair mark. Mending it in the Python module would also change the old marks that are worked out again.

@@ -15,7 +15,7 @@ Build it with `stet build`, which needs Python 3.11 or later and a C compiler. T
       speak  I speak  yo hablo  yo habla
       dog    the dog  el perro  el pero
 
-`mark` marks one answer. `remark` marks saved attempts again, and lists those that changed between pass and fail, and the cards that did. A card is learned if its last three attempts passed (`--streak N`), and a typo passes. `--keyboard` is qwerty, spanish, qwertz, azerty or russian. The exit code is 1 if `mark` finds the answer wrong, 2 for bad input and 3 if output was lost. A program that calls `mark` should put `--` before the answer, or else `-ito` is refused as an option, and `-h` prints the help and exits with 0.
+`mark` marks one answer. `remark` marks saved attempts again, and lists those that changed between pass and fail, and the cards that did. Under the totals, it says how many of their old marks were saved, and how many it worked out again with the old check. A card is learned if its last three attempts passed (`--streak N`), and a typo passes. `--keyboard` is qwerty, spanish, qwertz, azerty or russian. The exit code is 1 if `mark` finds the answer wrong, 2 for bad input and 3 if output was lost. A program that calls `mark` should put `--` before the answer, or else `-ito` is refused as an option, and `-h` prints the help and exits with 0.
 
 ## Files
 Both are UTF-8 CSV with a header. Attempts have the columns `date` (2026-11-02), `card` and `typed`, and may have `mark` (pass or fail). A deck has `id`, `prompt` and `answer`, where an answer can use these:

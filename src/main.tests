@@ -180,6 +180,7 @@ test "saved attempts are marked again, and compared" with scenarios {
                        correct  typo  wrong
         passed before        3     1      2
         failed before        1     1      0
+      Old marks: 0 saved, 8 worked out again
 
       Left out, as the card isn't in the deck: 1
         date        card  typed

@@ -21,7 +21,7 @@ pub fn comparison(deck: Deck, history: History, streak: Streak) -> Text {
   attempts = history.remarked
   changes = progress.changes(attempts, streak)
   sections = [
-    totals(attempts),
+    totals(attempts) + old_mark_sources(attempts),
     unmarked(history.unmarked),
     changed(
       "Failed before, but pass now",
@@ -51,6 +51,11 @@ fn totals(attempts: [Remarked]) -> Text {
 
   "Attempts marked again: {attempts.size}\n"
     + indented(unicode.format_table(rows, [:left, :right, :right, :right]))
+}
+
+fn old_mark_sources(attempts: [Remarked]) -> Text {
+  saved = attempts.count(each => each.attempt.mark is not none)
+  "Old marks: {saved} saved, {attempts.size - saved} worked out again\n"
 }
 
 fn unmarked(attempts: [Attempt]) -> Text {
