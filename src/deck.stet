@@ -3,60 +3,68 @@ import csv
 import ./answer { Answer, is_on_card }
 import ./notation
 import ./sheet
-import ./spelling { has_part, parts }
+import ./spelling { has_part }
 
 pub data Card { id: Text, prompt: Text, answer: Answer }
 
-pub type Deck {
-  pub readonly cards: Map<Text, Card> = Map(),  // by id, in the file's order
-  owners: Map<Text, Text> = Map(),              // the first card that has each word
-  part_owners: Map<Text, Text> = Map(),         // the first card that has each part of a word
+// These give the id of the first card that has each word, and each part of a word.
+type Index { words: Map<Text, Text> = Map(), parts: Map<Text, Text> = Map() }
+  claim every part: Text {
+    @parts.has(part) == any word, _ in @words { has_part(word, part) }
+  }
+
+fn Index.add(edit self, word: Str, card: Str) {
+  claim every text: Text { @words.has(text) == ((old @words).has(text) or text == word) }
+
+  _ = @words.get_or_insert(word, card)
+  parts = spelling.parts(word)
+  for done, part in parts {
+    invariant every text: Text {
+      @parts.has(text) == ((old @parts).has(text) or parts[..done].has(text))
+    }
+
+    _ = @parts.get_or_insert(part, card)
+  }
 }
+
+// `cards` is by id, in the file's order.
+pub type Deck { pub readonly cards: Map<Text, Card> = Map(), index: Index = Index {} }
   // No word of any card is missing from the index.
   claim every word: Text {
-    if is_on_a_card(@cards, word) { @owners.has(word) }
+    if is_on_a_card(@cards, word) { @index.words.has(word) }
   }
 
   // Nor does it have any others, which would make slips into mistakes.
-  claim every word, _ in @owners { is_on_a_card(@cards, word) }
-
-  // The same goes for the words' parts.
-  claim every part: Text { @part_owners.has(part) == is_part_on_a_card(@cards, part) }
+  claim every word, _ in @index.words { is_on_a_card(@cards, word) }
 
 spec fn is_on_a_card(cards: Map<Text, Card>, text: Str) -> Bool {
   any _, card in cards { is_on_card(card.answer, text) }
 }
 
-spec fn is_part_on_a_card(cards: Map<Text, Card>, part: Str) -> Bool {
-  any word: Text { is_on_a_card(cards, word) and has_part(word, part) }
-}
-
 pub spec fn is_in_deck(deck: Deck, text: Str) -> Bool { is_on_a_card(deck.cards, text) }
 
-pub spec fn is_part_in_deck(deck: Deck, part: Str) -> Bool { is_part_on_a_card(deck.cards, part) }
+pub spec fn is_part_in_deck(deck: Deck, part: Str) -> Bool {
+  any word: Text { is_in_deck(deck, word) and has_part(word, part) }
+}
 
 // Returns the id of the first card that has this word anywhere in its answer.
 pub fn Deck.card_with(self, word: Str) -> Str? {
   claim (result is not none) == is_in_deck(self, word)
 
-  @owners.get(word)
+  @index.words.get(word)
 }
 
 // Returns the id of the first card that has this as a part of any word in its answer.
 pub fn Deck.card_with_part(self, part: Str) -> Str? {
   claim (result is not none) == is_part_in_deck(self, part)
 
-  @part_owners.get(part)
+  @index.parts.get(part)
 }
 
 fn Deck.add(edit self, take card: Card) {
   require not @cards.has(card.id)
 
-  for word in card.answer.words() {
-    _ = @owners.get_or_insert(word.text, card.id)
-    for part in parts(word.text) { _ = @part_owners.get_or_insert(part, card.id) }
-  }
-
+  for word in card.answer.words() { @index.add(word.text, card.id) }
   @cards[card.id] = card
 }
 

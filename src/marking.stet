@@ -1,10 +1,11 @@
 // Marks a typed answer as correct, a typo or wrong.
 import ./alignment { Cost, Step, is_join_alone }
 import ./answer { Answer, Word, allowed_words_are_on_card, is_allowed, is_on_card }
-import ./deck { Deck, is_in_deck }
+import ./deck { Deck, is_in_deck, is_part_in_deck }
 import ./judging { Finding, is_at_most_a_slip, is_excusable, is_harmless, judge }
 import ./keyboard { Keyboard }
 import ./slips { is_one_edit }
+import ./spelling { has_part }
 
 pub type Verdict = correct | typo | wrong
 
@@ -117,6 +118,15 @@ pub proof fn a_typo_does_no_harm(deck: Deck, answer: Answer, keyboard: Keyboard,
     is_on_card(answer, word) or is_excusable(deck, answer.words(), word)
   }
 
+  // Nor has an apostrophe hidden one: a part of a deck's word is there only if this card has it.
+  claim every word in typed {
+    every part: Text {
+      if has_part(word, part) and is_part_in_deck(deck, part) {
+        any own: Text { is_on_card(answer, own) and has_part(own, part) }
+      }
+    }
+  }
+
   notes = mark(deck, answer, keyboard, typed).notes
   harmless_changes_are_excusable(deck, answer.words(), notes)
   allowed_words_are_on_card(answer, notes.flat_map(note => note.step.meant_words()))
@@ -134,6 +144,14 @@ proof fn harmless_changes_are_excusable(deck: Deck, words: [Word], notes: [Note]
   spec typed = notes.flat_map(note => note.step.typed_words())
   spec meant = notes.flat_map(note => note.step.meant_words())
   claim every word in typed { meant.has(word) or is_excusable(deck, words, word) }
+  claim every word in typed {
+    every part: Text {
+      if has_part(word, part) and is_part_in_deck(deck, part) {
+        any own in meant { has_part(own, part) }
+      }
+    }
+  }
+
   claim typed == meant or any word in typed { not is_in_deck(deck, word) }
 
   last = notes.last() else return
