@@ -1,15 +1,7 @@
 # Notes
 
 ## Open questions about the spec
-SPEC.md is a brief, so these were decided here.
-- **What does "learned" mean?** A card's latest three attempts all passed, and `--streak` changes the three. A typo is a pass.
-- **Where do past marks come from?** From the attempts file if it has them. Otherwise the old check is run again, against the card's first answer written in full, since the old program knew only one answer for each card. Marks in a column with another name, such as `result`, aren't read, and count as worked out again.
-- **Is "a different word in the deck" a whole answer, or any word of one?** Any word, which is the stricter reading: with "pero" in the deck, "el pero" is wrong for "el perro".
-- **Does the old normalizing drop accents?** No. If it did, "hablo" and "habló" would be the same, and that ending couldn't be protected.
-- **Should the old normalizing be mended?** The spec says to keep it, so these stay, though each can give an unfair mark. Mending it in the Python module would also change the old marks that are worked out again.
-  - Punctuation is removed with no space in its place. "uno,dos,tres" is wrong for `uno, dos, tres`, and "35" is correct for `3,5`.
-  - Some capitals don't lower to the card's letters. "İyi" is wrong for `iyi`, and "STRASSE" for `straße`.
-  - Single quotes are apostrophes, and ´ isn't. "hola" is wrong for `‘hola’`, and "l´eau" for `l'eau`.
+None.
 
 ## Rules that must always hold
 1. If I type an answer that the card allows, I'm marked correct, whatever else is in the deck.
@@ -20,9 +12,17 @@ SPEC.md is a brief, so these were decided here.
 6. My deck and my saved attempts are never changed.
 
 ## Other rules
+- An old mark that isn't saved is worked out by the old check, against the card's first answer written in full, since the old program knew only one answer for each card. Marks in a column with another name, such as `result`, aren't read, so those are worked out again too.
+- The old normalizing and the old check stay exactly as they are, though these quirks can give an unfair mark:
+  - Punctuation is removed with no space in its place. "uno,dos,tres" is wrong for `uno, dos, tres`, and "35" is correct for `3,5`.
+  - Some capitals don't lower to the card's letters. "İyi" is wrong for `iyi`, and "STRASSE" for `straße`.
+  - Single quotes are apostrophes, and ´ isn't. "hola" is wrong for `‘hola’`, and "l´eau" for `l'eau`.
+- Normalizing keeps accents, so "hablo" and "habló" are different, and that ending can be protected.
+- A card is learned if its latest three attempts all passed, and `--streak` changes the three. A typo is a pass.
+- A word from the deck is any word of any answer, so with "pero" in the deck, "el pero" is wrong for "el perro".
 - A slip that could be on either side of an ending's bracket counts as in the ending, so "comio" and "commo" are both wrong for `com[o]`. So is a stress mark that's added right at the bracket.
 - An ending that's protected in one place on a card is protected wherever that word is on the card.
-- The reason `a word from the card "…"` names the first card that has the whole typed word, or else the first that has its first part that wasn't meant. It's given even for a word that was nowhere near a slip.
+- The reason `a word from the card "…"` names the first card that has the whole typed word, or else the first that has its first part that wasn't meant. It can be given for a word that was nowhere near a slip, too.
 - A prompt's words aren't words in the deck, so "problem" is a typo for `problema` even if that's the prompt.
 - Digits, and letters that the chosen keyboard doesn't have, are never slips.
 - A stress mark, as in соба́ка, is an accent like any other, and doesn't count toward a word's four letters. So is the dot that İ keeps in lower case.

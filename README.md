@@ -40,10 +40,10 @@ That goes for a word's parts too, which are the pieces that its apostrophes sepa
 **Marking.** These hold for any deck and answer, once they've been read and normalized.
 - An answer is marked correct exactly when its card allows it.
 - A typo never has a mistake in a protected ending.
-- A typo is never the answer to any card, and none of its mistyped words is in any card's answer.
+- A typo is never the answer to any card, and none of its mistyped words is in any card's answer. Nor has one gained a part that's a part of any word in those answers.
 - If each word of an allowed answer is typed right, or with one of the slips above, the answer passes. No other misspelling is let off, apart from one missing space in an answer that's otherwise exact.
 
-They stop at the keyboard: which keys touch, and what counts as an accent, are only tested. It's also only tested that one missing space does get forgiven, and that the `mark` command passes on your answer and prints its verdict. The search is proved to find an alignment with no mistake if there is one, but that it leads from the typed words to an allowed answer is checked on every call. What's proved of typos relies on that check.
+They stop at the keyboard: which key a letter is on, which keys touch, and what counts as an accent, are only tested. It's also only tested that one missing space does get forgiven, and that the `mark` command passes on your answer and prints its verdict. The search is proved to find an alignment with no mistake if there is one, but that it leads from the typed words to an allowed answer is checked on every call. What's proved of typos relies on that check.
 
 **Marking again.** These hold for any deck and attempts, once they've been read.
 - Every attempt counts once, by date and then by its place in the file, unless its card isn't in the deck.
@@ -56,8 +56,9 @@ They stop at the list of cards. Printing it, and the rest of the report, is only
 No proof says that the program never crashes. The limits in package.stet let it read the files that you name and write none, which is enforced as it runs.
 
 ## What's only tested
-- **From a deck's text to the verdict,** which takes in the CSV, the notation and the Python module. Marks are compared with a plain model's on all five keyboards, with accents, Cyrillic, capitals and punctuation: every single edit of some 70 words, and generated decks of up to four cards (src/languages.tests). One part is proved: a stem ends between characters, and right at the bracket unless normalizing changed it.
+- **From a deck's text to the verdict,** which takes in the CSV, the notation and the Python module. Marks are compared with a plain model's on all five keyboards, with accents, Cyrillic, capitals and punctuation: every single edit of some 80 words, every slip and missing space among 20 words that share parts, and generated decks of up to four cards (src/languages.tests). One part is proved: a stem ends between characters, and right at the bracket unless normalizing changed it.
+- **Which cards are refused:** each pair of word lengths around a slash, and each kind of gap between letters (src/notation.tests).
 - **The files' layout:** columns in any order and case, missing columns and blank rows (src/files.tests).
-- **The keyboards.** Every key's neighbors, and about a hundred accented letters, are compared with lists written by hand (src/keys.tests).
-- **From the files to the printed lists of cards,** against a plain model, on up to 200 attempts in any order (src/remarking.tests). The report's other sections, and the reasons that a mark gives, have examples.
-- **Size.** 100,000 attempts at 20,000 cards take 3 to 6 seconds and 110 MB.
+- **The keyboards.** Every key's neighbors, and about a hundred accented letters, are compared with lists written by hand (src/keys.tests). So is every letter that's typed for another (src/slips.tests).
+- **From the files to the printed lists of cards and counts of old marks,** against a plain model, on up to 200 attempts in any order (src/remarking.tests). The report's other sections, and the reasons that a mark gives, have examples.
+- **Size.** 100,000 attempts at 20,000 cards take 3 to 10 seconds, depending on the machine, and 110 MB.
