@@ -1,15 +1,16 @@
 # Notes
 
 ## Open questions about the spec
-None.
+- Should a listed whole word count before an apostrophe, or after a hyphen? A mix-up is defined by a word's end, with a stem that's empty or ends in an apostrophe. So "m'aime" is a typo for `l'aime` even with `m'` and `l'` in a set, and so is "donne-le" for `donne-les` unless `-` and `-s` are in one.
 
 ## Rules that must always hold
-1. If I type an answer that the card allows, I'm marked correct, whatever else is in the deck.
+1. If I type an answer that the card allows, I'm marked correct, whatever else is in the deck, and whatever the list of forms says.
 2. If I get a protected ending wrong, it's never let off as a typo.
 3. If I type a different word from my deck, it's never let off as a slip, even where an apostrophe joins it to another.
 4. If my thumb only slipped, I'm not failed.
 5. A word is listed as wrongly learned exactly when the old marks say that I've learned it and the new ones don't.
 6. My deck and my saved attempts are never changed.
+7. If I type one form of a set for another, it's never let off as a typo.
 
 ## Other rules
 - An old mark that isn't saved is worked out by the old check, against the card's first answer written in full, since the old program knew only one answer for each card. Marks in a column with another name, such as `result`, aren't read, so those are worked out again too.
@@ -35,10 +36,17 @@ None.
 - Letters can't be optional: `amigo(s)` is refused, with advice to write `amigo/amigos`.
 - The words around a slash have their letters counted as for a word's four, so `le/l'` is refused and `l'/le` loads.
 - An ending's bracket doesn't keep letters apart, so `ne...[pas]` is refused like `ne...pas`. Other punctuation between letters, as in `oui!non` or `etc.,et`, loads as one word.
+- A form is an ending if it starts with a hyphen once it's normalized. A dash is punctuation, and so is a hyphen by itself, so `–as` and `- as` are both the whole word `as`. The empty ending may be any of the hyphens that an answer may have.
+- A set's name is kept as it's written, like a card's id, so `Verb` and `verb` are two sets. One set may have both `-a` and `a`.
+- Only a card's whole word counts as listed when it's too short for a slip, so listing `il` leaves `s'il` strict. Leaving out a listed word of one letter is still a mistake.
+- A word that's a mix-up of several words in a choice is lined up by the first set, then the shortest stem, and then the card's order. If a set's endings and its whole words both fit the same stem, the whole words are named.
+- Between whole answers that are otherwise as close, the one with a mix-up is shown.
+- Two words that are run together, and barred by the list, are explained as one wrong word and one that's left out.
+- Mix-ups happen in the order of their attempts, and from left to right in each.
 - Column names may have capitals, but a file with both `mark` and `Mark` is refused. Other columns are ignored.
 - Blank rows are skipped, even with commas in them. A file that lacks a column is refused, even if it has no rows.
 - Attempts go by date, and those on one day by their order in the file.
 - An attempt at a card that isn't in the deck is listed as left out, and counts for nothing.
 - Any other bad row, or a repeated card id, stops the command with the file and line, and no report is printed.
 - A row of the report with a cell of over 80 characters is shown in full, but needn't line up with the others.
-- Attempts are marked against today's deck, so adding a card can turn an old typo into a wrong answer.
+- Attempts are marked against today's deck and list of forms, so adding a card or a form can turn an old typo into a wrong answer.
