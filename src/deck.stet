@@ -1,6 +1,7 @@
-// The learner's cards, and the words that are on them.
+// The learner's cards, the words that are on them, and the forms that those words take.
 import csv
 import ./answer { Answer, is_on_card }
+import ./forms { Forms }
 import ./notation
 import ./sheet
 import ./spelling { has_part }
@@ -28,7 +29,11 @@ fn Index.add(edit self, word: Str, card: Str) {
 }
 
 // `cards` is by id, in the file's order.
-pub type Deck { pub readonly cards: Map<Text, Card> = Map(), index: Index = Index {} }
+pub type Deck {
+  pub readonly cards: Map<Text, Card> = Map(),
+  pub readonly forms: Forms,
+  index: Index = Index {},
+}
   // No word of any card is missing from the index.
   claim every word: Text {
     if is_on_a_card(@cards, word) { @index.words.has(word) }
@@ -78,8 +83,8 @@ data Row { id: Text, prompt: Text, answer: Text }
 
 Row is csv.Csv
 
-pub fn read(text: Str) -> Deck {
-  var deck = Deck {}
+pub fn read(text: Str, take forms: Forms = Forms()) -> Deck {
+  var deck = Deck { forms }
   for (line, row) in sheet.read<Row>(text) {
     if row.id.is_empty() { fail InvalidCard { line, reason: "the card has no id" } }
     if deck.cards.has(row.id) {

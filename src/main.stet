@@ -6,6 +6,7 @@ import cli
 import io
 import system
 import ./deck { Deck }
+import ./forms { Forms }
 import ./history { Attempt }
 import ./keyboard { Keyboard }
 import ./marking
@@ -17,6 +18,7 @@ import ./wording
 // Marks typed vocabulary answers, and tells thumb slips from real mistakes.
 data Options {
   keyboard: Keyboard = :qwerty,  // the layout that the answers were typed on
+  forms: cli.File?,              // a list of endings and words that mustn't be mixed up
   command: Command,
 }
 
@@ -28,7 +30,10 @@ data Remark {
   streak: Streak = 3,  // a card is learned if its last N attempts passed
 }
 
-Options is cli.Cli { keyboard as "-k --keyboard", command as "COMMAND" }
+Options is cli.Cli {
+  keyboard as "-k --keyboard", forms as "--forms FILE", command as "COMMAND"
+}
+
 Remark is cli.Cli { streak as "--streak N" }
 
 const wrong_answer: u8 = 1
@@ -43,9 +48,15 @@ fn read_text(file: cli.File) -> Text {
   io.read_text(file.path()) catch e { fail BadInput { message: e.unquoted() } }
 }
 
-fn read_deck(file: cli.File) -> Deck {
+fn read_forms(file: cli.File) -> Forms {
   text = read_text(file)
-  deck.read(text) catch e { fail BadInput { message: "{file}: {e}" } }
+  forms.read(text) catch e { fail BadInput { message: "{file}: {e}" } }
+}
+
+fn read_deck(file: cli.File, forms_file: cli.File?) -> Deck {
+  text = read_text(file)
+  listed = if forms_file is some(given) { read_forms(given) } else { Forms() }
+  deck.read(text, listed) catch e { fail BadInput { message: "{file}: {e}" } }
 }
 
 fn read_attempts(file: cli.File) -> List<Attempt> {
@@ -53,10 +64,10 @@ fn read_attempts(file: cli.File) -> List<Attempt> {
   history.read(text) catch e { fail BadInput { message: "{file}: {e}" } }
 }
 
-fn mark_answer(file: cli.File, id: Str, typed: Str, keyboard: Keyboard) -> Outcome {
-  cards = read_deck(file)
+fn mark_answer(file: cli.File, id: Str, typed: Str, options: Options) -> Outcome {
+  cards = read_deck(file, options.forms)
   card = cards.cards.get(id) else fail BadInput { message: "{file}: no card has the id {id}" }
-  mark = marking.mark(cards, card.answer, keyboard, old_check.words(typed))
+  mark = marking.mark(cards, card.answer, options.keyboard, old_check.words(typed))
   Outcome {
     output: wording.feedback(mark),
     exit_code: if mark.verdict.passes() { 0 } else { wrong_answer },
@@ -79,9 +90,9 @@ fn run(options: Options) -> Outcome {
   }
 
   match options.command {
-    :mark(file, id, words) => mark_answer(file, id, words.join(" "), options.keyboard)
+    :mark(file, id, words) => mark_answer(file, id, words.join(" "), options)
     :remark(deck_file, attempts_file, remark) => {
-      cards = read_deck(deck_file)
+      cards = read_deck(deck_file, options.forms)
       remarked = history.remark(cards, options.keyboard, read_attempts(attempts_file))
       Outcome { output: report.comparison(cards, remarked, remark.streak) }
     }

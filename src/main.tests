@@ -309,3 +309,18 @@ test "one pasted answer doesn't widen every row of the report" with scenarios {
     expect lines.count(line => line.size > 100) == 1
   })
 }
+
+// ## With a list of forms
+
+test "a bad list of forms stops either command, and says where" with scenarios {
+  with_tool(() => {
+    write_file("attempts", attempts_file)
+    write_file("bad", "set,form\nverb,-o\ngender,-o\nverb,-O\n")
+    for command in ["mark --forms bad deck dog el perro", "remark --forms bad deck attempts"] {
+      expect run_command(command) == refused("bad: line 4: the set verb already has -o")
+    }
+
+    expect run_command("mark --forms none deck dog perro")
+      == refused("none: no such file or folder")
+  })
+}
