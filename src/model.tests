@@ -96,6 +96,44 @@ fn has_other_part(deck: [Entry], typed: Str, meant: [Text]) -> Bool {
   })
 }
 
+// A row of a list of forms, already normalized.
+pub data Listed { set: Text, form: Text }
+
+// Reads sets that are written as in "verb: -o -a; article: el la".
+pub fn listed(sets: Str) -> List<Listed> {
+  sets.split(';').list().flat_map(text => {
+    (set, forms) = text.cut(':')
+    (forms else "").words().map(form => Listed { set: set.trim(), form })
+  })
+}
+
+pub fn forms_file(list: [Listed]) -> Text {
+  "set,form\n" + list.map(row => "{row.set},{row.form}\n").join("")
+}
+
+pub data Pair { set: Text, wanted: Text, typed: Text, set_start: Size, stem: Text }
+
+// Tries every pair of rows.
+pub fn mixed_pair(list: [Listed], typed: Str, meant: Str) -> Pair? {
+  var pairs = List<Pair>()
+  for wanted in list {
+    is_ending = wanted.form.starts_with("-")
+    stem = meant.strip_suffix(wanted.form.trim_prefix("-")) else continue
+    if is_ending and not stem.char_list().any(is_letter) { continue }
+    if not is_ending and stem.char_list().last() is not none | some('\'') { continue }
+
+    for other in list {
+      if other.set != wanted.set or other == wanted { continue }
+      if other.form.starts_with("-") != is_ending { continue }
+      if typed != "{stem}{other.form.trim_prefix("-")}" { continue }
+      set_start = list.find_where(row => row.set == wanted.set) else panic("the set has a row")
+      pairs.push(Pair { set: wanted.set, wanted: wanted.form, typed: other.form, set_start, stem })
+    }
+  }
+
+  pairs.min_by(pair => (pair.set_start, pair.stem.char_count(), pair.wanted.starts_with("-")))
+}
+
 // `answers` is all that the card allows, written out, and `deck` is every word of every card.
 pub fn Model.verdict(self, answers: [List<Entry>], deck: [Entry], typed: [Text]) -> Verdict {
   if answers.any(answer => answer.map(word => word.text()) == typed) { return :correct }
