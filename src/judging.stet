@@ -2,11 +2,20 @@
 import ./alignment { Step }
 import ./answer { Word }
 import ./deck { Deck, is_in_deck, is_part_in_deck }
+import ./forms { MixUp }
 import ./keyboard { Keyboard }
 import ./slips { Slip, find_slip, is_one_edit, is_slip }
 import ./spelling { has_part, parts }
 
-pub type Mistake = wrong_ending | other_word(card: Text) | wrong_word | missing_word | extra_word
+pub type Mistake =
+  | mix_up(Frozen<MixUp>)  // Held inline, it would double the size of every finding.
+  | wrong_ending
+  | other_word(card: Text)
+  | wrong_form  // a listed word, or a mix-up of another of the card's words
+  | wrong_word
+  | missing_word
+  | extra_word
+
 pub type Finding = right | slip(Slip) | missing_space | mistake(Mistake)
 
 // Any difference has to be clear of a protected ending from both sides: the typed word has that
@@ -73,6 +82,9 @@ pub fn judge(deck: Deck, card_words: [Word], keyboard: Keyboard, step: Step) -> 
 
   match step {
     :paired(typed, meant) if typed == meant => :right
+    :paired(typed, meant) if deck.forms.mix_up(typed, meant) is some(mix_up) => {
+      :mistake(:mix_up(Frozen.of(mix_up)))
+    }
     :paired(typed, meant) => match find_slip(keyboard, meant, typed) {
       some(slip) => objection(deck, card_words, typed, [meant]) else :slip(slip)
       none => :mistake(name_mistake(deck, card_words, typed, meant))
@@ -94,7 +106,11 @@ fn objection(deck: Deck, card_words: [Word], typed: Str, meant: [Str]) -> Findin
     return :mistake(:wrong_ending)
   }
 
-  :mistake(:other_word(try source_card(deck, typed, meant)))
+  if source_card(deck, typed, meant) is some(card) { return :mistake(:other_word(card)) }
+
+  is_another_form = deck.forms.has_word(typed)
+    or card_words.any(word => deck.forms.best_fit(typed, word.text) is not none)
+  if is_another_form { :mistake(:wrong_form) } else { none }
 }
 
 // Returns the first card that has the typed word, or else the first of its parts that wasn't meant.

@@ -1,6 +1,10 @@
+import ./forms
+import ./model { forms_file, listed }
+
 // Judges a step on a card with this answer, in a deck that also has "pero" and "sino".
-fn judged(answer: Str, step: Step) -> Finding {
-  cards = deck.read("id,prompt,answer\nbut,,pero; sino\nasked,,{answer}\n")
+fn judged(answer: Str, step: Step, sets: Str = "") -> Finding {
+  list = forms.read(forms_file(listed(sets)))
+  cards = deck.read("id,prompt,answer\nbut,,pero; sino\nasked,,{answer}\n", list)
   card = cards.cards.get("asked") else panic("the card is missing")
   judge(cards, card.answer.words(), :qwerty, step)
 }
@@ -57,4 +61,27 @@ test "a mistake is named" {
   expect judged("habl[o]", :paired("digo", "hablo")) == :mistake(:wrong_word)
   expect judged("habl[o]", :paired("sino", "hablo")) == :mistake(:other_word("but"))
   expect judged("coche rojo", :paired("rojo", "coche")) == :mistake(:wrong_word)
+}
+
+test "a mix-up outranks any other reason, and needn't be near a slip" {
+  (answer, typed) = each(("per[a]", "per"), ("pera", "pero"), ("pera", "peramos"))
+  expect judged(answer, :paired(typed, "pera"), "verb: - -a -o -amos") is :mistake(:mix_up(_))
+}
+
+test "a listed word, or a mix-up of any word on the card, is never a slip" {
+  expect judged("estas", :paired("esas", "estas"), "those: esas") == :mistake(:wrong_form)
+  expect judged("casas caso", :paired("casa", "casas"), "gender: -o -a") == :mistake(:wrong_form)
+  expect judged("con migo", :joined("con", "migo"), "with: conmigo") == :mistake(:wrong_form)
+  expect judged("dar le", :joined("dar", "le"), "object: - -le") == :mistake(:wrong_form)
+}
+
+test "brackets and the deck's words keep their reasons, where the list bars a word too" {
+  expect judged("perr[o]", :paired("perr", "perro"), "any: perr") == :mistake(:wrong_ending)
+  expect judged("perro", :paired("pero", "perro"), "any: pero") == :mistake(:other_word("but"))
+  expect judged("perro", :paired("gato", "perro"), "any: gato") == :mistake(:wrong_word)
+}
+
+test "other slips in a listed ending are let off, unless it has brackets" {
+  expect judged("hablo", :paired("hablp", "hablo"), "verb: -o -a") == :slip(:near_key)
+  expect judged("habl[o]", :paired("hablp", "hablo"), "verb: -o -a") == :mistake(:wrong_ending)
 }

@@ -2,10 +2,11 @@
 // program gets words with capitals, punctuation and loose accents, and the model gets them plain.
 import unicode
 import ./deck { Deck }
+import ./forms
 import ./keyboard { Keyboard }
 import ./keys
 import ./marking { Verdict }
-import ./model { Entry, Model }
+import ./model { Entry, Listed, Model, forms_file, listed }
 import ./old_check
 
 // A | comes before a protected ending. Many of the words are one edit apart, and many have a letter
@@ -53,10 +54,10 @@ fn Look.notation(self, word: Entry) -> Text {
 }
 
 // The cards' ids are their positions.
-fn read_deck(answers: [Text]) -> Deck {
+fn read_deck(answers: [Text], list: [Listed] = []) -> Deck {
   var text = "id,prompt,answer\n"
   for id, answer in answers { text.add("{id},,\"{answer.replace("\"", "\"\"")}\"\n") }
-  deck.read(text)
+  deck.read(text, forms.read(forms_file(list)))
 }
 
 fn verdict(cards: Deck, id: Int, keyboard: Keyboard, typed: Str) -> Verdict {
@@ -219,11 +220,10 @@ fn Wording.answers(self, words: [Entry]) -> List<List<Entry>> {
 
 type Typing = slipped(u16) | edited(u16) | no_space | left_out | instead(Pick) | exactly
 
-fn type_out(keyboard: Keyboard, word: Entry, typing: Typing) -> Text {
+fn type_out(keyboard: Keyboard, plain: Model, word: Entry, typing: Typing) -> Text {
   match typing {
     :slipped(n) => {
       // Many of these land in an ending, or on another word of the deck.
-      plain = Model(keyboard)
       slips = edits(keyboard, word.text()).filter(edited => plain.is_slip(word, edited))
       if slips.is_empty() { "{word.text()} " } else { "{slips[Int(n) % slips.size]} " }
     }
@@ -238,22 +238,24 @@ fn type_out(keyboard: Keyboard, word: Entry, typing: Typing) -> Text {
   }
 }
 
-test "whole decks of real words agree with the model" (
+fn expect_model_verdicts(
   keyboard: Keyboard,
+  list: [Listed],
   sketches: Sketches,
   pick: u8,
   typings: [Typing; 7],
   look: Look,
 ) {
   words = entries(keyboard)
-  plain = Model(keyboard)
-  cards = read_deck(sketches.map(sketch => sketch.map(each => each.notation(words)).join(";")))
+  plain = Model(keyboard, list)
+  notations = sketches.map(sketch => sketch.map(each => each.notation(words)).join(";"))
+  cards = read_deck(notations, list)
   allowed = sketches.map(sketch => sketch.flat_map(each => each.answers(words)))
   in_deck = words.filter(word => allowed.any(answers => answers.any(answer => answer.has(word))))
   for id, answers in allowed {
     meant = answers[Int(pick) % answers.size]
-    exact = meant.map(word => type_out(keyboard, word, :exactly))
-    mistyped = List.filled_by(meant.size, at => type_out(keyboard, meant[at], typings[at]))
+    exact = meant.map(word => type_out(keyboard, plain, word, :exactly))
+    mistyped = List.filled_by(meant.size, at => type_out(keyboard, plain, meant[at], typings[at]))
 
     // Most random typings are plainly wrong, so one or two at a time are also tried.
     var tries = [exact, mistyped].map(pieces => pieces.join(""))
@@ -270,4 +272,51 @@ test "whole decks of real words agree with the model" (
         == (text, plain.verdict(answers, in_deck, typed))
     }
   }
+}
+
+test "whole decks of real words agree with the model" (
+  keyboard: Keyboard,
+  sketches: Sketches,
+  pick: u8,
+  typings: [Typing; 7],
+  look: Look,
+) {
+  expect_model_verdicts(keyboard, [], sketches, pick, typings, look)
+}
+
+// ## With a list of forms
+
+// Many of these are a slip apart, and many of the whole words are short.
+table sets(keyboard: Keyboard) -> Str {
+  :qwerty  => "verb: -o -ou -i; plural: - -s; gender: -ó -ô; bread: pão pães mão; few: po' pó"
+  :spanish => "verb: -o -ó -a -á; plural: - -s; word: él el sí; link: si no ni sino"
+  :qwertz  => "adjective: - -e -en -er -es; vowel: -on -ön; word: für tür; link: fürs"
+  :azerty  => "past: -é -ée -e; plural: - -s -x; have: ai as a; water: eau eaux; link: où ou ça sa"
+  :russian => "case: -а -и -ы -; verb: -ёт -ём; pronoun: он она оно"
+}
+
+test "with a list, every single edit of a word without brackets agrees with the model" {
+  set_time_limit(120s)
+  keyboard = each(Keyboard.all)
+  list = listed(sets(keyboard))
+  plain = Model(keyboard, list)
+  for entry in entries(keyboard) {
+    word = Entry { stem: entry.text(), ending: "" }
+    cards = read_deck([word.stem], list)
+    for typed in edits(keyboard, word.stem) {
+      expect (word, typed, verdict(cards, 0, keyboard, typed))
+        == (word, typed, plain.verdict([[word]], [word], [typed]))
+    }
+  }
+}
+
+test "with a list, whole decks agree with the model" (
+  keyboard: Keyboard,
+  sketches: Sketches,
+  pick: u8,
+  typings: [Typing; 7],
+  look: Look,
+) {
+  set_time_limit(120s)
+  expect_model_verdicts(keyboard, listed(sets(keyboard)), sketches, pick, typings, look)
 }

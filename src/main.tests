@@ -324,3 +324,51 @@ test "a bad list of forms stops either command, and says where" with scenarios {
       == refused("none: no such file or folder")
   })
 }
+
+const forms_file = """
+  set,form
+  verb,-o
+  verb,-as
+  plural,-
+  plural,-s
+  verb,-A
+  verb,-amos
+  article,el
+  article,la
+  article,los
+  pronoun,le
+  pronoun,lo
+
+  """
+
+// Marks an answer to the first card of a deck with these answers.
+fn mark_with_forms(answers: [Str], typed: Str, list: Str = forms_file) -> CommandResult {
+  var cards = "id,prompt,answer\n"
+  for id, answer in answers { cards.add("{id},,{answer}\n") }
+  write_file("deck", cards)
+  write_file("forms", list)
+  run_command("mark --forms forms deck 0 \"{typed}\"")
+}
+
+test "a mix-up is wrong, and is named by its set" with scenarios {
+  with_tool(() => {
+    expect mark_with_forms(["tú hablas"], "tú habla")
+      == failed("wrong: tú hablas\n  habla for hablas (wrong form: verb)\n")
+    expect run_command("mark deck 0 tú habla").exit_code == 0
+
+    pronouns = "set,form\npronoun,il\npronoun,ils\n"
+    result = mark_with_forms(["les outils qu'ils ont"], "les outil qu'il ont", pronouns)
+    expect result == failed("""
+      wrong: les outils qu'ils ont
+        outil for outils (a dropped letter)
+        qu'il for qu'ils (wrong form: pronoun)
+
+      """)
+  })
+}
+
+test "an answer that the card allows is correct, whatever the list says" with scenarios {
+  with_tool(() => {
+    expect mark_with_forms(["el/la amigo/amiga"], "la amiga") == passed("correct\n")
+  })
+}

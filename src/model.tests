@@ -10,10 +10,10 @@ pub data Entry { stem: Text, ending: Text }
 
 pub fn Entry.text(self) -> Text { "{@stem}{@ending}" }
 
-pub type Model { neighbors: Map<Char, List<Char>>, letters: Map<Char, Char> }
+pub type Model { neighbors: Map<Char, List<Char>>, letters: Map<Char, Char>, list: List<Listed> }
 
-pub fn Model.new(keyboard: Keyboard) -> Model {
-  Model { neighbors: keys.neighbors(keyboard), letters: keys.letters(keyboard) }
+pub fn Model.new(keyboard: Keyboard, take list: List<Listed> = []) -> Model {
+  Model { neighbors: keys.neighbors(keyboard), letters: keys.letters(keyboard), list }
 }
 
 fn Model.key(self, letter: Char) -> Char {
@@ -25,6 +25,10 @@ fn Model.has_key(self, letter: Char) -> Bool { @neighbors.has(@key(letter)) }
 fn Model.are_near(self, a: Char, b: Char) -> Bool {
   around = @neighbors.get(@key(a)) else return false
   @key(a) == @key(b) or around.has(@key(b))
+}
+
+fn Model.lists_word(self, word: Str) -> Bool {
+  not word.starts_with("-") and @list.any(row => row.form == word)
 }
 
 fn is_stress(c: Char) -> Bool { c is '\u{300}' | '\u{301}' }
@@ -141,6 +145,8 @@ pub fn Model.verdict(self, answers: [List<Entry>], deck: [Entry], typed: [Text])
   is_real_mistake = typed.map(text => {
     deck.any(word => word.text() == text)
       or answers.any(answer => answer.any(word => spoils_ending(word, text)))
+      or answers.any(answer => answer.any(word => mixed_pair(@list, text, word.text()) is not none))
+      or @lists_word(text)
   })
 
   for answer in answers {

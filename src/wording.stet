@@ -30,6 +30,8 @@ fn reason(finding: Finding) -> Text? {
     :right => none
     :slip(slip) => slip.label
     :missing_space => "a missing space"
+    :mistake(:mix_up(mix_up)) => "wrong form: {mix_up.set}"
+    :mistake(:wrong_form) => "wrong form"
     :mistake(:wrong_ending) => "wrong ending"
     :mistake(:other_word(card)) => "a word from the card \"{card}\""
     :mistake(:wrong_word) => "wrong word or spelling"
