@@ -68,7 +68,7 @@ pub spec fn is_at_most_a_slip(
   meant: Str,
 ) -> Bool {
   typed == meant
-    or (is_slip(keyboard, meant.char_list(), typed.char_list())
+    or (is_slip(keyboard, meant.char_list(), typed.char_list(), deck.forms.has_word(meant))
       and is_excusable(deck, card_words, typed)
       and adds_no_deck_part(deck, typed, [meant]))
 }
@@ -85,7 +85,7 @@ pub fn judge(deck: Deck, card_words: [Word], keyboard: Keyboard, step: Step) -> 
     :paired(typed, meant) if deck.forms.mix_up(typed, meant) is some(mix_up) => {
       :mistake(:mix_up(Frozen.of(mix_up)))
     }
-    :paired(typed, meant) => match find_slip(keyboard, meant, typed) {
+    :paired(typed, meant) => match find_slip(keyboard, meant, typed, deck.forms.has_word(meant)) {
       some(slip) => objection(deck, card_words, typed, [meant]) else :slip(slip)
       none => :mistake(name_mistake(deck, card_words, typed, meant))
     }

@@ -85,3 +85,20 @@ test "other slips in a listed ending are let off, unless it has brackets" {
   expect judged("hablo", :paired("hablp", "hablo"), "verb: -o -a") == :slip(:near_key)
   expect judged("habl[o]", :paired("hablp", "hablo"), "verb: -o -a") == :mistake(:wrong_ending)
 }
+
+test "a listed word may have one slip however short it is" {
+  expect judged("la", :paired(each("ls", "lá", "al", "l", "laa"), "la"), "the: la") is :slip(_)
+  expect judged("a", :paired("s", "a"), "to: a") == :slip(:near_key)
+  expect judged("la", :paired(each("lu", "ks"), "la"), "the: la") == :mistake(:wrong_word)
+}
+
+test "other short words stay strict, even if they end in a listed form" {
+  expect judged("la", :paired("ls", "la"), "the: el -la -a") == :mistake(:wrong_word)
+  expect judged("s'il", :paired("s'ik", "s'il"), "he: il") == :mistake(:wrong_word)
+}
+
+test "brackets and the deck's words still rule out a slip in a short listed word" {
+  expect judged("l[a]", :paired("ls", "la"), "the: la") == :mistake(:wrong_ending)
+  expect judged("sin", :paired("sino", "sin"), "without: sin") == :mistake(:other_word("but"))
+  expect judged("la\nto,,al", :paired("al", "la"), "the: la") == :mistake(:other_word("to"))
+}

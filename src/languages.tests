@@ -304,8 +304,9 @@ test "with a list, every single edit of a word without brackets agrees with the 
     word = Entry { stem: entry.text(), ending: "" }
     cards = read_deck([word.stem], list)
     for typed in edits(keyboard, word.stem) {
-      expect (word, typed, verdict(cards, 0, keyboard, typed))
-        == (word, typed, plain.verdict([[word]], [word], [typed]))
+      words = typed.words().map(each => copy each)  // Dropping the only letter leaves no word.
+      expect "{typed} for {word.stem}: {verdict(cards, 0, keyboard, typed)}"
+        == "{typed} for {word.stem}: {plain.verdict([[word]], [word], words)}"
     }
   }
 }

@@ -372,3 +372,16 @@ test "an answer that the card allows is correct, whatever the list says" with sc
     expect mark_with_forms(["el/la amigo/amiga"], "la amiga") == passed("correct\n")
   })
 }
+
+test "a slip in a short listed word is a typo, unless it gives another" with scenarios {
+  with_tool(() => {
+    expect mark_with_forms(["hablo en la biblioteca"], "hablp en ls biblioteca") == passed("""
+      typo: hablo en la biblioteca
+        hablp for hablo (a neighboring key)
+        ls for la (a neighboring key)
+
+      """)
+    expect mark_with_forms(["el perro"], "le perro")
+      == failed("wrong: el perro\n  le for el (wrong form)\n")
+  })
+}

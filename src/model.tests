@@ -69,7 +69,7 @@ pub fn Model.is_slip(self, meant: Entry, typed: Str) -> Bool {
     is_between_letters = letters_before.last_items(1).any(is_letter)
       and word[change.end..].first_items(1).any(is_letter)
     if taken == ['\''] and change.put.is_empty() and is_between_letters { return true }
-    if word.count(is_letter) < 4 { return false }
+    if word.count(is_letter) < 4 and not @lists_word(meant.text()) { return false }
 
     if (taken + change.put).all(is_stress) { return taken.size < 2 and takes_stress }
     if change.put is [put] {

@@ -90,10 +90,11 @@ pub fn is_one_edit(meant: Str, typed: Str) -> Bool {
   single_edit(meant.char_list(), typed.char_list()) is not none
 }
 
-pub spec fn is_slip(keyboard: Keyboard, meant: [Char], typed: [Char]) -> Bool {
+pub spec fn is_slip(keyboard: Keyboard, meant: [Char], typed: [Char], is_listed: Bool) -> Bool {
   any change: Edit {
     is_slip_by(keyboard, meant, change, typed)
-      and (meant.count(c => unicode.is_letter(c)) >= 4
+      and (is_listed
+        or meant.count(c => unicode.is_letter(c)) >= 4
         or (change is :dropped(at) and is_inner_apostrophe(meant, at)))
   }
 }
@@ -138,17 +139,24 @@ spec fn is_accent_on_key(keyboard: Keyboard, word: [Char], at: Int) -> Bool {
   }
 }
 
-pub fn find_slip(keyboard: Keyboard, meant_word: Str, typed_word: Str) -> Slip? {
+// If the meant word `is_listed` among the forms, it may have a slip however short it is.
+pub fn find_slip(
+  keyboard: Keyboard,
+  meant_word: Str,
+  typed_word: Str,
+  is_listed: Bool = false,
+) -> Slip? {
   claim if result is not none { is_one_edit(meant_word, typed_word) }
 
   // It finds every slip that README.md lists, wherever in the word it is, and nothing else.
-  claim (result is not none) == is_slip(keyboard, meant_word.char_list(), typed_word.char_list())
+  claim (result is not none)
+    == is_slip(keyboard, meant_word.char_list(), typed_word.char_list(), is_listed)
 
   meant = meant_word.char_list()
   typed = typed_word.char_list()
   change = try single_edit(meant, typed)
   if change is :dropped(at) and has_inner_apostrophe_at(meant, at) { return :dropped_letter }
-  if letter_count(meant) < min_word_letters { return none }
+  if not is_listed and letter_count(meant) < min_word_letters { return none }
 
   match change {
     :dropped(at) if has_accent_at(keyboard, meant, at) => :accent
