@@ -34,6 +34,10 @@ fn Cost.plus(self, other: Cost) -> Cost {
   Cost { mistakes: @mistakes + other.mistakes, slips: @slips + other.slips }
 }
 
+// Among a slot's words that cost the same for a typed one, the lowest rank is chosen. Unlike a
+// cost, it doesn't add up along a path, so it never chooses between phrases.
+pub type Rank = (Size, Size)
+
 type Unjoined = Step where it is not :joined(_, _)
 
 // A series of steps, held from its end so that paths can share their beginnings.
@@ -81,7 +85,12 @@ pub spec fn pairs_cleanly(typed: [Text], meant: [Text], cost_of: fn(Step) -> Cos
 }
 
 // Returns the cheapest steps from the typed words to an allowed answer. It joins no words.
-pub fn closest(answer: Answer, typed: [Text], cost_of: fn(Step) -> Cost) -> List<Step> {
+pub fn closest(
+  answer: Answer,
+  typed: [Text],
+  cost_of: fn(Step) -> Cost,
+  rank_of: fn(Str, Str) -> Rank,
+) -> List<Step> {
   claim every step in result { step is not :joined(_, _) }
 
   // If some way has no mistake, then the way that it finds has none.
@@ -93,7 +102,7 @@ pub fn closest(answer: Answer, typed: [Text], cost_of: fn(Step) -> Cost) -> List
     }
   }
 
-  paths = answer.phrases.map(phrase => cheapest_path(phrase, typed, cost_of))
+  paths = answer.phrases.map(phrase => cheapest_path(phrase, typed, cost_of, rank_of))
   best = paths.min_by(path => path.cost) else panic("an answer has a phrase")
 
   prove every meant: List<Text> {
@@ -109,7 +118,12 @@ pub fn closest(answer: Answer, typed: [Text], cost_of: fn(Step) -> Cost) -> List
   best.steps()
 }
 
-fn cheapest_path(phrase: Phrase, typed: [Text], cost_of: fn(Step) -> Cost) -> Path {
+fn cheapest_path(
+  phrase: Phrase,
+  typed: [Text],
+  cost_of: fn(Step) -> Cost,
+  rank_of: fn(Str, Str) -> Rank,
+) -> Path {
   claim hides_no_mistake(result, cost_of)
   claim if covers(phrase.groups, typed, typed.size, cost_of) { result.cost.mistakes == 0 }
 
@@ -131,7 +145,7 @@ fn cheapest_path(phrase: Phrase, typed: [Text], cost_of: fn(Step) -> Cost) -> Pa
         }
       }
 
-      filled = fill_slot(filled, slot, typed, cost_of)
+      filled = fill_slot(filled, slot, typed, cost_of, rank_of)
     }
 
     row = if group.is_optional {
@@ -145,7 +159,13 @@ fn cheapest_path(phrase: Phrase, typed: [Text], cost_of: fn(Step) -> Cost) -> Pa
 }
 
 // Returns the row that follows this one, when the paths cover one more slot.
-fn fill_slot(row: [Path], slot: Slot, typed: [Text], cost_of: fn(Step) -> Cost) -> List<Path> {
+fn fill_slot(
+  row: [Path],
+  slot: Slot,
+  typed: [Text],
+  cost_of: fn(Step) -> Cost,
+  rank_of: fn(Str, Str) -> Rank,
+) -> List<Path> {
   require row.size == typed.size + 1
   claim result.size == row.size
   claim if every path in row { hides_no_mistake(path, cost_of) } {
@@ -163,7 +183,8 @@ fn fill_slot(row: [Path], slot: Slot, typed: [Text], cost_of: fn(Step) -> Cost) 
       if fits(slot, typed[i - 1], cost_of) { next[i].cost.mistakes <= row[i - 1].cost.mistakes }
     }
 
-    var options = slot.words.map(meant => row[n].then(:paired(word, meant.text), cost_of))
+    ranked = slot.words.sorted_by(meant => rank_of(word, meant.text))
+    var options = ranked.map(meant => row[n].then(:paired(word, meant.text), cost_of))
     options.push(row[n + 1].then(missing, cost_of))
     options.push(next[n].then(:extra(word), cost_of))
     next.push(options.min_by(path => path.cost) else panic("there are options"))

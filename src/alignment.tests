@@ -10,8 +10,10 @@ fn test_cost(step: Step) -> Cost {
   }
 }
 
+fn same_rank(_typed: Str, _meant: Str) -> Rank { (0, 0) }
+
 fn align(card: Str, typed: Str) -> List<Step> {
-  closest(notation.parse(card), old_check.words(typed), test_cost)
+  closest(notation.parse(card), old_check.words(typed), test_cost, same_rank)
 }
 
 test "the closest choice and the closest phrase are found" {
@@ -46,7 +48,7 @@ type Letter = a | b | c | d
 test "the steps lead from what was typed to what's allowed" (letters: List<Letter>) {
   answer = notation.parse("(a b) c/d (a) a; (c) b")
   typed: List<Text> = letters.map(letter => copy letter.name)
-  steps = closest(answer, typed, test_cost)
+  steps = closest(answer, typed, test_cost, same_rank)
   expect steps.flat_map(step => step.typed_words()) == typed
   expect answer.allows(steps.flat_map(step => step.meant_words()))
   expect steps.all(step => test_cost(step) == Cost {}) == answer.allows(typed)

@@ -385,3 +385,10 @@ test "a slip in a short listed word is a typo, unless it gives another" with sce
       == failed("wrong: el perro\n  le for el (wrong form)\n")
   })
 }
+
+test "among a choice, the word that was mixed up is shown" with scenarios {
+  with_tool(() => {
+    expect mark_with_forms(["yo hablo/charlo", "charlamos"], "yo charlamos")
+      == failed("wrong: yo charlo\n  charlamos for charlo (wrong form: verb)\n")
+  })
+}

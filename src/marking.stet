@@ -1,5 +1,5 @@
 // Marks a typed answer as correct, a typo or wrong.
-import ./alignment { Cost, Step, is_join_alone }
+import ./alignment { Cost, Rank, Step, is_join_alone }
 import ./answer { Answer, Word, allowed_words_are_on_card, is_allowed, is_on_card }
 import ./deck { Deck, is_in_deck, is_part_in_deck }
 import ./judging { Finding, is_at_most_a_slip, is_excusable, is_harmless, judge }
@@ -59,7 +59,12 @@ pub fn mark(deck: Deck, answer: Answer, keyboard: Keyboard, typed: [Text]) -> Ma
   if answer.allows(typed) { return Mark { verdict: :correct, notes: [] } }
 
   words = answer.words()
-  closest = alignment.closest(answer, typed, step => cost(step, judge(deck, words, keyboard, step)))
+  closest = alignment.closest(
+    answer,
+    typed,
+    step => cost(step, judge(deck, words, keyboard, step)),
+    (word, meant) => rank(deck, word, meant),
+  )
   closest_mark = mark_steps(deck, answer, keyboard, typed, closest)
   if closest_mark.verdict == :typo { return closest_mark }
 
@@ -71,17 +76,24 @@ pub fn mark(deck: Deck, answer: Answer, keyboard: Keyboard, typed: [Text]) -> Ma
   closest_mark
 }
 
-// The weights of mistakes only choose which explanation a wrong answer gets.
+// The weights of mistakes only choose which explanation a wrong answer gets. A mix-up is just
+// light enough to be chosen over another near miss.
 fn cost(step: Step, finding: Finding) -> Cost {
   match finding {
     :right => Cost {}
     :slip(_) | :missing_space => Cost { slips: 1 }
-    :mistake(:wrong_ending) => Cost { mistakes: 1 }
+    :mistake(:mix_up(_)) => Cost { mistakes: 99 }
+    :mistake(:wrong_ending) => Cost { mistakes: 100 }
     :mistake(_) if step is :paired(typed, meant) and is_one_edit(meant, typed) => Cost {
-      mistakes: 1,
+      mistakes: 100,
     }
-    :mistake(_) => Cost { mistakes: 3 }
+    :mistake(_) => Cost { mistakes: 300 }
   }
+}
+
+// A mix-up of several words in a choice goes by the first set, and then the shortest stem.
+fn rank(deck: Deck, typed: Str, meant: Str) -> Rank {
+  if deck.forms.best_fit(typed, meant) is some(fit) { (fit.set, fit.stem_size) } else { (0, 0) }
 }
 
 // Marks an answer that isn't correct, by steps that a search proposed. The search isn't trusted.

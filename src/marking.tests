@@ -1,10 +1,12 @@
+import ./forms
+import ./model { forms_file, listed }
 import ./old_check
 
 // Marks an answer to the first card of a deck with these answers.
-fn marked(answers: [Str], typed: Str) -> Mark {
+fn marked(answers: [Str], typed: Str, sets: Str = "") -> Mark {
   var text = "id,prompt,answer\n"
   for id, answer in answers { text.add("{id},,{answer}\n") }
-  cards = deck.read(text)
+  cards = deck.read(text, forms.read(forms_file(listed(sets))))
   card = cards.cards.get("0") else panic("the card is missing")
   mark(cards, card.answer, :qwerty, old_check.words(typed))
 }
@@ -49,6 +51,36 @@ test "another card's word is wrong, alone or among others" {
 test "a wrong answer is explained by the closest allowed one" {
   expect marked(["(yo) charl[o]/habl[o]"], "habla").notes
     == [Note { step: :paired("habla", "hablo"), finding: :mistake(:wrong_ending) }]
+}
+
+fn lined_up(answer: Str, typed: Str) -> Text {
+  sets = "plural: - -s; gender: -o -a; article: el la los; verb: -es -emos -nemos -ngo"
+  marked([answer], typed, sets).notes.flat_map(note => note.step.meant_words()).join(" ")
+}
+
+test "a word is lined up with one that it's a mix-up of, however near the others are" {
+  answer = each("cosa/casas", "cas[e]/casas", "gato/casas", "cosa; casas")
+  expect lined_up(answer, "casa") == "casas"
+  expect lined_up("(el) perro", "la perro") == "el perro"
+}
+
+test "a word that the choice has is right, though it's a mix-up of another" {
+  expect lined_up("el/la amigo/amiga fiel", "la amiga") == "la amiga fiel"
+}
+
+test "a mix-up of several in a choice goes by the set, then the stem, and then the card" {
+  expect lined_up(each("perra/perros", "perros/perra"), "perro") == "perros"
+  expect lined_up(each("pones/pongo", "pongo/pones"), "ponemos") == "pongo"
+  expect lined_up("el/la", "los") == "el" and lined_up("la/el", "los") == "la"
+}
+
+test "whole answers with a mix-up each go by the card, whatever their sets" {
+  expect lined_up("el niño; la niña", "la niño") == "el niño"
+  expect lined_up("la niña; el niño", "la niño") == "la niña"
+}
+
+test "one near miss is closer than two mix-ups" {
+  expect lined_up("el niño; la piña", "la niña") == "la piña"
 }
 
 // ## A plain model
