@@ -82,9 +82,10 @@ fn run(options: Options) -> Outcome {
       and (last history.read returned saved and saved == given_attempts)
   }
 
-  claim before report.comparison(_, given_history, streak) {
+  claim before report.comparison(_, given_history, streak, has_forms) {
     options.command is :remark(_, _, chosen)
       and streak == chosen.streak
+      and has_forms == (options.forms is not none)
       and last history.remark returned marked
       and marked == given_history
   }
@@ -94,7 +95,8 @@ fn run(options: Options) -> Outcome {
     :remark(deck_file, attempts_file, remark) => {
       cards = read_deck(deck_file, options.forms)
       remarked = history.remark(cards, options.keyboard, read_attempts(attempts_file))
-      Outcome { output: report.comparison(cards, remarked, remark.streak) }
+      has_forms = options.forms is not none
+      Outcome { output: report.comparison(cards, remarked, remark.streak, has_forms) }
     }
   }
 }

@@ -392,3 +392,128 @@ test "among a choice, the word that was mixed up is shown" with scenarios {
       == failed("wrong: yo charlo\n  charlamos for charlo (wrong form: verb)\n")
   })
 }
+
+test "the report counts the forms that were mixed up" with scenarios {
+  with_tool(() => {
+    write_file("forms", forms_file)
+    write_file(
+      "deck",
+      """
+        id,prompt,answer
+        speak,you speak,tú hablas
+        dance,you dance,bailas
+        dogs,the dogs,los perros
+        sing,I sing,cant[o]
+        """,
+    )
+    write_file(
+      "attempts",
+      """
+        date,card,typed
+        2026-11-02,dogs,los perro
+        2026-11-05,speak,tú habla
+        2026-11-03,sing,cantamos
+        2026-11-04,dance,baila
+        2026-11-06,speak,tú hablas
+        2026-11-06,sing,cantp
+        2026-11-07,speak,tú hablad
+        """,
+    )
+    expect run_command("remark --forms forms deck attempts") == passed("""
+      Attempts marked again: 7
+                       correct  typo  wrong
+        passed before        1     1      4
+        failed before        0     0      1
+      Old marks: 0 saved, 7 worked out again
+
+      Failed before, but pass now: none
+
+      Passed before, but wrong: 4
+        date        card   typed      why
+        2026-11-02  dogs   los perro  perro for perros (wrong form: plural)
+        2026-11-04  dance  baila      baila for bailas (wrong form: verb)
+        2026-11-05  speak  tú habla   habla for hablas (wrong form: verb)
+        2026-11-06  sing   cantp      cantp for canto (wrong ending)
+
+      Forms mixed up: 3
+        set     wanted  typed  times  latest
+        verb    -as     -a     2      habla for hablas
+        plural  -s      -      1      perro for perros
+        verb    -o      -amos  1      cantamos for canto
+
+      Learned after all: none
+
+      Wrongly counted as learned: 1
+        card   prompt     answer     you typed
+        speak  you speak  tú hablas  tú habla
+
+      """)
+  })
+}
+
+test "the report says so if no forms were mixed up" with scenarios {
+  with_tool(() => {
+    write_file("forms", forms_file)
+    write_file(
+      "deck",
+      """
+        id,prompt,answer
+        friend,the friend,el/la amigo/amiga
+        bread,the bread,el pan
+        """,
+    )
+    write_file(
+      "attempts",
+      """
+        date,card,typed
+        2026-11-02,friend,la amiga
+        2026-11-02,bread,ek pan
+        2026-11-03,bread,el pam
+        """,
+    )
+    expect run_command("remark --forms forms deck attempts") == passed("""
+      Attempts marked again: 3
+                       correct  typo  wrong
+        passed before        0     1      1
+        failed before        1     0      0
+      Old marks: 0 saved, 3 worked out again
+
+      Failed before, but pass now: 1
+        date        card    typed     why
+        2026-11-02  friend  la amiga  the card allows it
+
+      Passed before, but wrong: 1
+        date        card   typed   why
+        2026-11-03  bread  el pam  pam for pan (wrong word or spelling)
+
+      Forms mixed up: none
+
+      Learned after all: none
+
+      Wrongly counted as learned: none
+
+      """)
+  })
+}
+
+test "an empty list adds its section to the report, and changes nothing else" with scenarios {
+  with_tool(() => {
+    write_file("forms", "set,form\n")
+    write_file("attempts", attempts_file)
+    plain = run_command("remark deck attempts").stdout
+    expect run_command("remark --forms forms deck attempts").stdout
+      == plain.replace("Learned after all", "Forms mixed up: none\n\nLearned after all")
+  })
+}
+
+test "control characters in a set's name don't reach the terminal" with scenarios {
+  with_tool(() => {
+    name = "\"\u{1b}c\nthe\""
+    feedback = mark_with_forms(["el"], "la", "set,form\n{name},el\n{name},la\n").stdout
+    expect feedback.lines().size == 2 and not feedback.contains("\u{1b}")
+
+    write_file("attempts", "date,card,typed\n2026-11-02,0,la\n")
+    report = run_command("remark --forms forms deck attempts").stdout
+    expect report.contains("la for el") and not report.contains("\u{1b}")
+  })
+}

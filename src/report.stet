@@ -3,11 +3,12 @@ import unicode
 import ./deck { Deck }
 import ./history { Attempt, History, Remarked }
 import ./marking { Verdict }
+import ./mix_ups
 import ./progress { Standing, Streak, is_learned_by_new_marks, is_learned_by_old_marks, is_listed }
 import ./wording
 
 // What matters most comes last, where it's still on the screen.
-pub fn comparison(deck: Deck, history: History, streak: Streak) -> Text {
+pub fn comparison(deck: Deck, history: History, streak: Streak, has_forms: Bool) -> Text {
   // The section of wrongly learned cards is made once, and from just the right ones.
   claim wrongly_learned.calls.size == 1
   claim before wrongly_learned(_, listed) {
@@ -31,6 +32,7 @@ pub fn comparison(deck: Deck, history: History, streak: Streak) -> Text {
       "Passed before, but wrong",
       attempts.filter(a => a.passed_before and not a.passes_now()),
     ),
+    if has_forms { forms_mixed_up(attempts) } else { "" },
     learned_after_all(deck, changes.learned_after_all),
     wrongly_learned(deck, changes.wrongly_learned),
   ]
@@ -77,6 +79,17 @@ fn changed(title: Str, attempts: [Remarked]) -> Text {
 
     attempt_cells(each.attempt) + [why]
   }))
+}
+
+fn forms_mixed_up(attempts: [Remarked]) -> Text {
+  section(
+    "Forms mixed up",
+    ["set", "wanted", "typed", "times", "latest"],
+    mix_ups.tally(attempts).map(each => {
+      forms = each.mix_up
+      [forms.set, forms.wanted, forms.typed, "{each.times}", wording.subject(each.latest)]
+    }),
+  )
 }
 
 fn learned_after_all(deck: Deck, standings: [Standing]) -> Text {

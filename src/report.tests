@@ -21,7 +21,7 @@ fn report_with(count: Cards, at: Int, field: Field, long: Str) -> Text {
   }
 
   read = decks.read(cards)
-  comparison(read, histories.remark(read, :qwerty, histories.read(attempts)), 1)
+  comparison(read, histories.remark(read, :qwerty, histories.read(attempts)), 1, has_forms: false)
 }
 
 test "a long text is shown in full, and makes only its own rows long" (

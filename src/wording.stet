@@ -17,7 +17,7 @@ pub fn remarks(mark: Mark) -> List<Text> {
   mark.notes.filter_map(note => "{subject(note.step)} ({try reason(note.finding)})")
 }
 
-fn subject(step: Step) -> Text {
+pub fn subject(step: Step) -> Text {
   match step {
     :paired(typed, meant) => "{typed} for {meant}"
     :joined(first, second) => "{first}{second} for {first} {second}"
