@@ -517,3 +517,36 @@ test "control characters in a set's name don't reach the terminal" with scenario
     expect report.contains("la for el") and not report.contains("\u{1b}")
   })
 }
+
+const spanish_forms: Str = embed "../sample/spanish-forms.csv"
+
+test "the starter list names Spanish mix-ups, and lets slips off" with scenarios {
+  with_tool(() => {
+    for (typed, meant, set) in [
+      ("habla", "hablas", "verb"),
+      ("hablo", "habló", "verb"),
+      ("comimos", "comemos", "verb"),
+      ("vivirá", "viviría", "verb"),
+      ("casa", "casas", "verb"),
+      ("perro", "perros", "plural"),
+      ("uno", "unos", "plural"),
+      ("grand", "grandes", "plural"),
+      ("luz", "luces", "plural with a new spelling"),
+      ("rojas", "rojos", "gender"),
+      ("profesor", "profesora", "gender after a consonant"),
+      ("la", "las", "article"),
+      ("de", "del", "preposition and article"),
+    ] {
+      expect mark_with_forms([meant], typed, spanish_forms)
+        == failed("wrong: {meant}\n  {typed} for {meant} (wrong form: {set})\n")
+    }
+
+    for (typed, meant) in [("él", "el"), ("le", "el"), ("a", "la")] {
+      expect mark_with_forms([meant], typed, spanish_forms).stdout.ends_with("(wrong form)\n")
+    }
+
+    for (typed, meant) in [("ls", "la"), ("hablp", "hablo"), ("perr", "perro")] {
+      expect mark_with_forms([meant], typed, spanish_forms).stdout.starts_with("typo")
+    }
+  })
+}
