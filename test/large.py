@@ -34,10 +34,20 @@ report = run("remark", "deck.csv", "attempts.csv")
 assert f"Attempts marked again: {5 * CARDS}\n" in report
 assert f"Wrongly counted as learned: {CARDS // 4}\n" in report
 
+# A list of 500 forms, of which the attempts mix up the last two.
+others = [f"set{n % 20},{'-' if n % 2 else ''}{stem}" for n, stem in enumerate(stems[:498])]
+write("forms.csv", ["set,form", *others, "verb,-o", "verb,-a"])
+report = run("remark", "--forms", "forms.csv", "deck.csv", "attempts.csv")
+assert f"Forms mixed up: 1 set wanted typed times latest verb -o -a {CARDS // 4} " in " ".join(report.split())
+assert f"Wrongly counted as learned: {CARDS // 4}\n" in report
+
 # A card that allows 3 ** 200 answers, and a wall of text pasted in as an answer.
 write("long.csv", ["id,prompt,answer", "long,," + " ".join(f"(e{stem}[o]/u{stem}[a])" for stem in stems[:200]) + " fin"])
 recited = " ".join(f"e{stem}o" for stem in stems[:200]) + " fin"
 assert run("mark", "long.csv", "long", recited) == "correct\n"
 assert run("mark", "long.csv", "long", "w" + recited[1:]).startswith("typo")
+mixed_up = recited.replace("o ", "a ")
+assert run("mark", "--forms", "forms.csv", "long.csv", "long", mixed_up, exit_code=1).count("wrong form: verb") == 200
 write("pasted.csv", ["date,card,typed", "2026-01-01,0," + "yobien " * 100_000])
 assert "Attempts marked again: 1\n" in run("remark", "deck.csv", "pasted.csv")
+assert "Forms mixed up: none\n" in run("remark", "--forms", "forms.csv", "deck.csv", "pasted.csv")
