@@ -84,6 +84,8 @@ data Row { id: Text, prompt: Text, answer: Text }
 Row is csv.Csv
 
 pub fn read(text: Str, take forms: Forms = Forms()) -> Deck {
+  claim if succeeds { identical(result.forms, old forms) }
+
   var deck = Deck { forms }
   for (line, row) in sheet.read<Row>(text) {
     if row.id.is_empty() { fail InvalidCard { line, reason: "the card has no id" } }

@@ -18,31 +18,91 @@ pub fn Forms.has_word(self, word: Str) -> Bool { @words.has(word) }
 // The two words have the same stem, and the rest of each is a form of this set.
 pub data Fit { set: Size, stem_size: Size, is_ending: Bool }
 
+// The words are the same stem followed by different forms of one set.
+spec fn fits(forms: Forms, typed: Str, meant: Str, fit: Fit) -> Bool {
+  end = fit.stem_size
+  typed.is_boundary(end)
+    and meant.is_boundary(end)
+    and typed[..end] == meant[..end]
+    and typed[end..] != meant[end..]
+    and can_follow(forms, typed[..end], typed[end..], fit.set, fit.is_ending)
+    and can_follow(forms, typed[..end], meant[end..], fit.set, fit.is_ending)
+}
+
+// The set has this form, and the stem is one that such a form can follow.
+pub spec fn can_follow(forms: Forms, stem: Str, form: Str, set: Size, is_ending: Bool) -> Bool {
+  if is_ending {
+    forms.endings.get(form) is some(sets)
+      and sets.has(set)
+      and any c in stem.char_list() { unicode.is_letter(c) }
+  } else {
+    forms.words.get(form) is some(sets) and sets.has(set) and (stem == "" or stem.ends_with("'"))
+  }
+}
+
+pub spec fn is_mix_up(forms: Forms, typed: Str, meant: Str) -> Bool {
+  any fit: Fit { fits(forms, typed, meant, fit) }
+}
+
 // Returns how the typed word is a mix-up of the meant one: by the first set that fits, and then the
 // shortest stem. It looks up the words' ends, so a longer list takes no longer.
 pub fn Forms.best_fit(self, typed: Str, meant: Str) -> Fit? {
-  if typed == meant or (@endings.is_empty() and @words.is_empty()) { return none }
-
-  var fits = List<Fit>()
-  for stem_size in 0..=typed.bytes.common_prefix(meant).size {
-    for is_ending in [false, true] {
-      if @first_set(typed, meant, stem_size, is_ending) is some(set) {
-        fits.push(Fit { set, stem_size, is_ending })
-      }
+  claim (result is not none) == is_mix_up(self, typed, meant)
+  claim if result is some(best) { fits(self, typed, meant, best) }
+  claim every other: Fit {
+    if fits(self, typed, meant, other) {
+      result is some(best) and (best.set, best.stem_size) <= (other.set, other.stem_size)
     }
   }
 
-  fits.min_by(fit => fit.set)
+  if typed == meant or (@endings.is_empty() and @words.is_empty()) { return none }
+
+  var best: Fit? = none
+  for stem_size in 0..typed.bytes.common_prefix(meant).size + 1 {
+    invariant if best is some(fit) { fits(self, typed, meant, fit) and fit.stem_size < stem_size }
+    invariant every other: Fit {
+      if fits(self, typed, meant, other) and other.stem_size < stem_size {
+        best is some(fit) and (fit.set, fit.stem_size) <= (other.set, other.stem_size)
+      }
+    }
+
+    fit = @fit_at(typed, meant, stem_size) else continue
+    if best is some(shorter) and shorter.set <= fit.set { continue }
+    best = fit
+  }
+
+  best
 }
 
-// Returns the first set that has what follows the stem in both words.
-fn Forms.first_set(self, typed: Str, meant: Str, stem_size: Size, is_ending: Bool) -> Size? {
+// If one set fits both ways, its whole words are chosen.
+fn Forms.fit_at(self, typed: Str, meant: Str, stem_size: Size) -> Fit? {
+  proved require typed != meant and stem_size <= typed.bytes.common_prefix(meant).size
+
+  as_word = @first_fit(typed, meant, stem_size, is_ending: false)
+  as_ending = @first_fit(typed, meant, stem_size, is_ending: true)
+  if as_word is some(word) and as_ending is some(ending) and ending.set < word.set { return ending }
+  as_word else as_ending
+}
+
+// Finds the first set that has what follows the stem in both words.
+fn Forms.first_fit(self, typed: Str, meant: Str, stem_size: Size, is_ending: Bool) -> Fit? {
+  proved require typed != meant and stem_size <= typed.bytes.common_prefix(meant).size
+  claim if result is some(fit) { fits(self, typed, meant, fit) and fit.stem_size == stem_size }
+  claim every other: Fit {
+    if fits(self, typed, meant, other)
+        and other.stem_size == stem_size
+        and other.is_ending == is_ending {
+      result is some(fit) and fit.set <= other.set
+    }
+  }
+
   members = if is_ending { @endings } else { @words }
   typed_sets = try members.get(try typed.slice(stem_size, typed.size))
   meant_sets = try members.get(try meant.slice(stem_size, meant.size))
   if not is_stem(typed[..stem_size], is_ending) { return none }
 
-  typed_sets.keys().filter(set => meant_sets.has(set)).min()
+  set = try typed_sets.keys().filter(each => meant_sets.has(each)).min()
+  Fit { set, stem_size, is_ending }
 }
 
 fn is_stem(stem: Str, is_ending: Bool) -> Bool {
@@ -57,6 +117,8 @@ fn is_stem(stem: Str, is_ending: Bool) -> Bool {
 pub data MixUp { set: Text, wanted: Text, typed: Text }
 
 pub fn Forms.mix_up(self, typed: Str, meant: Str) -> MixUp? {
+  claim (result is not none) == is_mix_up(self, typed, meant)
+
   fit = try @best_fit(typed, meant)
   hyphen = if fit.is_ending { "-" } else { "" }
   MixUp {

@@ -2,7 +2,7 @@
 import ./alignment { Step }
 import ./answer { Word }
 import ./deck { Deck, is_in_deck, is_part_in_deck }
-import ./forms { MixUp }
+import ./forms { MixUp, is_mix_up }
 import ./keyboard { Keyboard }
 import ./slips { Slip, find_slip, is_one_edit, is_slip }
 import ./spelling { has_part, parts }
@@ -26,12 +26,20 @@ pub spec fn respects_ending(word: Word, typed: Str) -> Bool {
       and not typed.bytes.starts_with(word.text.bytes[..word.stem_size]))
 }
 
+// It's a listed whole word, or a mix-up of some word on the card.
+pub spec fn is_another_form(deck: Deck, card_words: [Word], typed: Str) -> Bool {
+  deck.forms.has_word(typed) or any word in card_words { is_mix_up(deck.forms, typed, word.text) }
+}
+
 // What has to be true of a mistyped word before it's let off. It has to respect the ending of each
 // word on the card that it might be a slip for, and not just the one that it was lined up with.
 pub spec fn is_excusable(deck: Deck, card_words: [Word], typed: Str) -> Bool {
-  typed.size <= Size.max_items() and not is_in_deck(deck, typed) and every word in card_words {
-    if is_one_edit(word.text, typed) { respects_ending(word, typed) }
-  }
+  typed.size <= Size.max_items()
+    and not is_in_deck(deck, typed)
+    and not is_another_form(deck, card_words, typed)
+    and every word in card_words {
+      if is_one_edit(word.text, typed) { respects_ending(word, typed) }
+    }
 }
 
 // No word of the deck has come in as a part of the typed one, unless it was meant.
@@ -59,7 +67,8 @@ pub spec fn is_harmless(deck: Deck, card_words: [Word], step: Step) -> Bool {
   }
 }
 
-// The word is right, or the thumb slipped and neither spoiled an ending nor made a deck's word.
+// The word is right, or the thumb slipped and didn't spoil an ending, or make a deck's word or
+// another form.
 pub spec fn is_at_most_a_slip(
   deck: Deck,
   card_words: [Word],
@@ -69,6 +78,7 @@ pub spec fn is_at_most_a_slip(
 ) -> Bool {
   typed == meant
     or (is_slip(keyboard, meant.char_list(), typed.char_list(), deck.forms.has_word(meant))
+      and not is_mix_up(deck.forms, typed, meant)
       and is_excusable(deck, card_words, typed)
       and adds_no_deck_part(deck, typed, [meant]))
 }
@@ -79,6 +89,10 @@ pub fn judge(deck: Deck, card_words: [Word], keyboard: Keyboard, step: Step) -> 
   claim if step is :paired(typed, meant) {
     (result is not :mistake(_)) == is_at_most_a_slip(deck, card_words, keyboard, typed, meant)
   }
+
+  // A mix-up is always given as the reason, and nothing else is called one.
+  claim (result is :mistake(:mix_up(_)))
+    == (step is :paired(typed, meant) and is_mix_up(deck.forms, typed, meant))
 
   match step {
     :paired(typed, meant) if typed == meant => :right
@@ -108,9 +122,9 @@ fn objection(deck: Deck, card_words: [Word], typed: Str, meant: [Str]) -> Findin
 
   if source_card(deck, typed, meant) is some(card) { return :mistake(:other_word(card)) }
 
-  is_another_form = deck.forms.has_word(typed)
+  is_barred = deck.forms.has_word(typed)
     or card_words.any(word => deck.forms.best_fit(typed, word.text) is not none)
-  if is_another_form { :mistake(:wrong_form) } else { none }
+  if is_barred { :mistake(:wrong_form) } else { none }
 }
 
 // Returns the first card that has the typed word, or else the first of its parts that wasn't meant.
