@@ -30,7 +30,7 @@ spec fn fits(forms: Forms, typed: Str, meant: Str, fit: Fit) -> Bool {
 }
 
 // The set has this form, and the stem is one that such a form can follow.
-pub spec fn can_follow(forms: Forms, stem: Str, form: Str, set: Size, is_ending: Bool) -> Bool {
+spec fn can_follow(forms: Forms, stem: Str, form: Str, set: Size, is_ending: Bool) -> Bool {
   if is_ending {
     forms.endings.get(form) is some(sets)
       and sets.has(set)
@@ -42,6 +42,34 @@ pub spec fn can_follow(forms: Forms, stem: Str, form: Str, set: Size, is_ending:
 
 pub spec fn is_mix_up(forms: Forms, typed: Str, meant: Str) -> Bool {
   any fit: Fit { fits(forms, typed, meant, fit) }
+}
+
+pub proof fn two_forms_are_a_mix_up(forms: Forms, stem: Text, typed: Text, meant: Text) {
+  require typed != meant and are_forms_of(forms, stem, typed, meant)
+  claim is_mix_up(forms, typed, meant)
+
+  prove every set: Size {
+    every is_ending: Bool {
+      if is_form_of(forms, stem, typed, set, is_ending)
+          and is_form_of(forms, stem, meant, set, is_ending) {
+        fits(forms, typed, meant, Fit { set, stem_size: stem.size, is_ending })
+      }
+    }
+  }
+}
+
+// Both words can be built by adding a form of one set to the stem.
+pub spec fn are_forms_of(forms: Forms, stem: Str, first: Str, second: Str) -> Bool {
+  any set: Size {
+    any is_ending: Bool {
+      is_form_of(forms, stem, first, set, is_ending)
+        and is_form_of(forms, stem, second, set, is_ending)
+    }
+  }
+}
+
+spec fn is_form_of(forms: Forms, stem: Str, word: Str, set: Size, is_ending: Bool) -> Bool {
+  word.strip_prefix(stem) is some(form) and can_follow(forms, stem, form, set, is_ending)
 }
 
 // Returns how the typed word is a mix-up of the meant one: by the first set that fits, and then the

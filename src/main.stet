@@ -54,6 +54,11 @@ fn read_forms(file: cli.File) -> Forms {
 }
 
 fn read_deck(file: cli.File, forms_file: cli.File?) -> Deck {
+  // The list that was given is the one that the deck is marked by.
+  claim if succeeds and forms_file is not none {
+    last forms.read returned given and identical(result.forms, given)
+  }
+
   text = read_text(file)
   listed = if forms_file is some(given) { read_forms(given) } else { Forms() }
   deck.read(text, listed) catch e { fail BadInput { message: "{file}: {e}" } }

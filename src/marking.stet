@@ -2,6 +2,7 @@
 import ./alignment { Cost, Rank, Step, is_join_alone }
 import ./answer { Answer, Word, allowed_words_are_on_card, is_allowed, is_on_card }
 import ./deck { Deck, is_in_deck, is_part_in_deck }
+import ./forms { are_forms_of, two_forms_are_a_mix_up }
 import ./judging { Finding, is_at_most_a_slip, is_excusable, is_harmless, judge }
 import ./keyboard { Keyboard }
 import ./slips { is_one_edit }
@@ -125,7 +126,7 @@ pub proof fn a_typo_does_no_harm(deck: Deck, answer: Answer, keyboard: Keyboard,
   // It isn't the answer to any card.
   claim every _, card in deck.cards { not is_allowed(card.answer, typed) }
 
-  // It has no word that's from another card, or that's one edit into a protected ending.
+  // It has no word that's from another card, another form, or one edit into a protected ending.
   claim every word in typed {
     is_on_card(answer, word) or is_excusable(deck, answer.words(), word)
   }
@@ -148,6 +149,28 @@ pub proof fn a_typo_does_no_harm(deck: Deck, answer: Answer, keyboard: Keyboard,
   prove every _, card in deck.cards { not is_allowed(card.answer, typed) } by {
     allowed_words_are_on_card(card.answer, typed)
   }
+}
+
+// A typo never has another form of one of the card's words, unless the card has that form too.
+pub proof fn a_typo_has_no_other_form(
+  deck: Deck,
+  answer: Answer,
+  keyboard: Keyboard,
+  typed: [Text],
+  stem: Text,
+  given: Text,
+) {
+  require mark(deck, answer, keyboard, typed).verdict == :typo
+  require typed.has(given) and not is_on_card(answer, given)
+  claim every wanted in answer.words() {
+    not are_forms_of(deck.forms, stem, given, wanted.text)
+  } by {
+    if are_forms_of(deck.forms, stem, given, wanted.text) {
+      two_forms_are_a_mix_up(deck.forms, stem, given, wanted.text)
+    }
+  }
+
+  a_typo_does_no_harm(deck, answer, keyboard, typed)
 }
 
 proof fn harmless_changes_are_excusable(deck: Deck, words: [Word], notes: [Note]) {
