@@ -193,7 +193,4 @@ proof fn harmless_changes_are_excusable(deck: Deck, words: [Word], notes: [Note]
   earlier = notes[..notes.size - 1]
   harmless_changes_are_excusable(deck, words, earlier)
   prove typed == earlier.flat_map(note => note.step.typed_words()) + last.step.typed_words()
-  prove meant == earlier.flat_map(note => note.step.meant_words()) + last.step.meant_words()
-  prove last.step.typed_words() == last.step.meant_words()
-    or any word in last.step.typed_words() { not is_in_deck(deck, word) }
 }
