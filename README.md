@@ -18,7 +18,7 @@ Build it with `stet build`, which needs Python 3.11 or later and a C compiler. T
 `mark` marks one answer. `remark` marks saved attempts again, and lists those that changed between pass and fail, and the cards that did. Under the totals, it says how many of their old marks were saved, and how many it worked out again with the old check. A card is learned if its last three attempts passed (`--streak N`), and a typo passes. `--keyboard` is qwerty, spanish, qwertz, azerty or russian. The exit code is 1 if `mark` finds the answer wrong, 2 for bad input and 3 if output was lost. A program that calls `mark` should put `--` before the answer, or else `-ito` is refused as an option, and `-h` prints the help and exits with 0.
 
 ## Files
-Both are UTF-8 CSV with a header. Attempts have the columns `date` (2026-11-02), `card` and `typed`, and may have `mark` (pass or fail). A deck has `id`, `prompt` and `answer`, where an answer can use these:
+All are UTF-8 CSV with a header. Attempts have the columns `date` (2026-11-02), `card` and `typed`, and may have `mark` (pass or fail). A deck has `id`, `prompt` and `answer`, where an answer can use these:
 
 | Write | For |
 |-|-|
@@ -36,18 +36,46 @@ Each word of four letters or more may have one slip: a neighboring key, a wrong 
 
 That goes for a word's parts too, which are the pieces that its apostrophes separate. Nothing is a slip if it has a part that wasn't in what you meant, and that's a part of any word in any card's answer. So with `l'ami` and `ange` in the deck, "ami" is wrong for `amie`, and "l'ange" for `l'angle`, but "l'agnle" is a typo. Hyphens don't make parts, and prompts don't count.
 
+## Forms
+Brackets protect one card. To protect the whole deck, list your language's forms once, and give either command `--forms FILE`. sample/spanish-forms.csv is a starter list for Spanish, with regular verbs, gender, plurals and articles, and a few short words that are easily taken for articles.
+
+    $ tmp/main mark --forms sample/spanish-forms.csv sample/deck.csv dog "los perros"
+    wrong: el perro
+      los for el (wrong form: article)
+      perros for perro (wrong form: plural)
+    $ tmp/main mark --forms sample/spanish-forms.csv sample/deck.csv dog "ek perro"
+    typo: el perro
+      ek for el (a neighboring key)
+    $ tmp/main remark --forms sample/spanish-forms.csv sample/deck.csv sample/attempts.csv | grep -A2 Forms
+    Forms mixed up: 1
+      set   wanted  typed  times  latest
+      verb  -o      -a     2      roja for rojo
+
+**The list knows no grammar.** If several sets fit, the one that starts first in the file is named, so "casa" for `casas` may be named by a verb's set, as "roja" for `rojo` is above. Put sets of whole words first, or "la" for `las` will be too.
+
+The file has the columns `set` and `form`, and each row puts one form in a set. A form is an ending (`-as`), the empty ending (`-`) or a whole word (`la`). It's normalized like an answer, and may be in several sets, but only once in each. For French, the rows `gender,-` and `gender,-e` make "grand" wrong for `grande`.
+
+A typed word is a *mix-up* of a card's word if they're the same stem followed by different forms of one set. Either both forms are endings, and the stem has a letter, or both are whole words, and the stem is empty or ends in an apostrophe. So with `il` and `ils` in a set, "qu'il" is a mix-up of `qu'ils`, but "outil" isn't one of `outils`.
+- A mistyped word, or two run together, is never a slip if it's a mix-up of any word on the card, or is a listed whole word. The reason names the set if the word is lined up with one that it's a mix-up of.
+- A listed whole word may have its one slip however short it is.
+- Other slips in a listed ending are still typos, like "hablp" for `hablo`, unless brackets or the deck's words rule them out.
+
+`remark` counts each mix-up that a reason names, whatever the attempt's old mark, and lists the most frequent first.
+
 ## What's proved
-**Marking.** These hold for any deck and answer, once they've been read and normalized.
+**Marking.** These hold for any deck, list of forms and answer, once they've been read and normalized.
 - An answer is marked correct exactly when its card allows it.
 - A typo never has a mistake in a protected ending.
 - A typo is never the answer to any card, and none of its mistyped words is in any card's answer. Nor has one gained a part that's a part of any word in those answers.
+- None of a typo's mistyped words is a listed whole word, or a mix-up of any word on the card.
+- Every mix-up of one word for another is found, by the first set that fits and then the shortest stem, and nothing else is taken for one.
 - If each word of an allowed answer is typed right, or with one of the slips above, the answer passes. No other misspelling is let off, apart from one missing space in an answer that's otherwise exact.
 
-They stop at the keyboard: which key a letter is on, which keys touch, and what counts as an accent, are only tested. It's also only tested that one missing space does get forgiven, and that the `mark` command passes on your answer and prints its verdict. The search is proved to find an alignment with no mistake if there is one, but that it leads from the typed words to an allowed answer is checked on every call. What's proved of typos relies on that check.
+They stop at the keyboard: which key a letter is on, which keys touch, and what counts as an accent, are only tested. Which words a wrong answer is lined up with, and how a mix-up's set and forms are written, are only tested. It's also only tested that one missing space does get forgiven, and that the `mark` command passes on your answer and prints its verdict. The search is proved to find an alignment with no mistake if there is one, but that it leads from the typed words to an allowed answer is checked on every call. What's proved of typos relies on that check.
 
 **Marking again.** These hold for any deck and attempts, once they've been read.
 - Every attempt counts once, by date and then by its place in the file, unless its card isn't in the deck.
-- Its old mark is the saved one, or else the old check's reply for that answer and card. Its new mark is the one that its normalized words get, on the keyboard that you chose.
+- Its old mark is the saved one, or else the old check's reply for that answer and card. Its new mark is the one that its normalized words get, with the keyboard and the list of forms that you chose.
 - A card is chosen as wrongly learned exactly when its last N attempts passed by the old marks and not by the new, and as learned after all in the opposite case. None is chosen twice.
 - So no card is called wrongly learned unless you were passed for an answer to it that's now wrong.
 
@@ -57,8 +85,9 @@ No proof says that the program never crashes. The limits in package.stet let it 
 
 ## What's only tested
 - **From a deck's text to the verdict,** which takes in the CSV, the notation and the Python module. Marks are compared with a plain model's on all five keyboards, with accents, Cyrillic, capitals and punctuation: every single edit of some 80 words, every slip and missing space among 20 words that share parts, and generated decks of up to four cards (src/languages.tests). One part is proved: a stem ends between characters, and right at the bracket unless normalizing changed it.
+- **From a list's text to its mix-ups.** Every pair of 85 short words is compared with a plain model on generated lists (src/forms.tests), and the single edits and generated decks above are run with a list too. The counts and order of the forms mixed up are compared with a model (src/mix_ups.tests). The rows that are refused, and the starter list, have examples.
 - **Which cards are refused:** each pair of word lengths around a slash, and each kind of gap between letters (src/notation.tests).
 - **The files' layout:** columns in any order and case, missing columns and blank rows (src/files.tests).
 - **The keyboards.** Every key's neighbors, and about a hundred accented letters, are compared with lists written by hand (src/keys.tests). So is every letter that's typed for another (src/slips.tests).
 - **From the files to the printed lists of cards and counts of old marks,** against a plain model, on up to 200 attempts in any order (src/remarking.tests). The report's other sections, and the reasons that a mark gives, have examples.
-- **Size.** 100,000 attempts at 20,000 cards take 3 to 10 seconds, depending on the machine, and 110 MB.
+- **Size.** 100,000 attempts at 20,000 cards take 3 to 10 seconds, depending on the machine, and 110 MB. A list of 500 forms adds less than a tenth to that time, as measured by hand.
