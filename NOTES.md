@@ -1,7 +1,8 @@
 # Notes
 
 ## Open questions about the spec
-- Should a listed whole word count before an apostrophe, or after a hyphen? A mix-up is defined by a word's end, with a stem that's empty or ends in an apostrophe. So "m'aime" is a typo for `l'aime` even with `m'` and `l'` in a set, and so is "donne-le" for `donne-les` unless `-` and `-s` are in one.
+- Should accents left off ever pass in a protected ending, or where they give a deck's word or another form? They count as one slip, and rules 2, 3 and 7 bar those for every slip. So "telephone" is wrong for `téléphon[é]`, "si" for `sí` with `si` in the deck, and "hablo" for `habló` with `-o` and `-ó` in a set.
+- Is it another form if the stem has lost an accent too? With `-o` and `-ó` in a set, "enseno" for `enseñó` isn't a mix-up, since the stems differ, but it has one form for another. Rule 7 keeps it wrong, with the reason `wrong form`, and it isn't counted among the forms mixed up.
 
 ## Rules that must always hold
 1. If I type an answer that the card allows, I'm marked correct, whatever else is in the deck, and whatever the list of forms says.
@@ -11,6 +12,8 @@
 5. A word is listed as wrongly learned exactly when the old marks say that I've learned it and the new ones don't.
 6. My deck and my saved attempts are never changed.
 7. If I type one form of a set for another, it's never let off as a typo.
+8. Leaving accents off a word counts as one slip, however many they are and however short it is.
+9. I'm marked correct only if the card allows my answer, so I'm still shown the accents that I missed.
 
 ## Other rules
 - An old mark that isn't saved is worked out by the old check, against the card's first answer written in full, since the old program knew only one answer for each card. Marks in a column with another name, such as `result`, aren't read, so those are worked out again too.
@@ -23,12 +26,14 @@
 - A word from the deck is any word of any answer, so with "pero" in the deck, "el pero" is wrong for "el perro".
 - A slip that could be on either side of an ending's bracket counts as in the ending, so "comio" and "commo" are both wrong for `com[o]`. So is a stress mark that's added right at the bracket.
 - An ending that's protected in one place on a card is protected wherever that word is on the card.
+- A mistyped word that's a single edit into the protected ending of any word on the card is wrong, so "bonit" is wrong for `bonit[o]/bonita`. Beyond that, only the ending of the word that it stands for counts, so "prefere" is a typo for `préfère` even if the card has `préfér[é]` too.
 - The reason `a word from the card "…"` names the first card that has the whole typed word, or else the first that has its first part that wasn't meant. It can be given for a word that was nowhere near a slip, too.
 - A prompt's words aren't words in the deck, so "problem" is a typo for `problema` even if that's the prompt.
 - Digits, and letters that the chosen keyboard doesn't have, are never slips.
 - A stress mark, as in соба́ка, is an accent like any other, and doesn't count toward a word's four letters. So is the dot that İ keeps in lower case.
 - Apostrophes, hyphens and digits don't count toward the four either, so "n'ai" is wrong for `j'ai`, "10m" for `10km`, and "po" for `po'`.
 - A letter with no key of its own is on the key of its plain letter. ß, æ, ø, œ, ł, đ, ı, ё and ъ are on those of s, a, o, o, l, d, i, е and ь. A stress or tone mark on ü leaves it on ü's key.
+- Typing any of those as its key's plain letter leaves an accent off, so "ouf" is a typo for `œuf`, and ǿ may be typed as ø, ó or o. Typing ó for ø changes an accent.
 - Letters with keys of their own are different letters, so "твои" is wrong for `твой`, and on qwertz "schon" for `schön` is a neighboring key.
 - An extra space inside a word is a mistake, and so is a space for a hyphen.
 - A one-letter word that's run on to a protected ending counts as a wrong ending, so "hablara" is wrong for `habl[ar] a`.
@@ -40,6 +45,7 @@
 - A set's name is kept as it's written, like a card's id, so `Verb` and `verb` are two sets. One set may have both `-a` and `a`.
 - Only a card's whole word counts as listed when it's too short for a slip, so listing `il` leaves `s'il` strict. Leaving out a listed word of one letter is still a mistake.
 - A word that's a mix-up of several words in a choice is lined up by the first set, then the shortest stem, and then the card's order. If a set's endings and its whole words both fit the same stem, the whole words are named.
+- A wrong word that only lacks accents is lined up like one that's a single edit away. So with `cote` in the deck, "cote" for `bord/côté` is shown against `côté`.
 - Between whole answers that are otherwise as close, the one with a mix-up is shown.
 - Two words that are run together, and barred by the list, are explained as one wrong word and one that's left out.
 - Mix-ups happen in the order of their attempts, and from left to right in each.
