@@ -60,6 +60,8 @@ A typed word is a *mix-up* of a card's word if they're the same stem followed by
 - A listed whole word may have its one slip however short it is.
 - Other slips in a listed ending are still typos, like "hablp" for `hablo`, unless brackets or the deck's words rule them out.
 
+**Only a word's end can be mixed up,** so a listed whole word isn't protected before an apostrophe or after a hyphen. "m'aime" is a typo for `l'aime` even with `m'` and `l'` in a set, and so is "donne-le" for `donne-les` with `le` and `les` in one. Brackets cover those: write `[l'aime]` and `donne-[les]`.
+
 `remark` counts each mix-up that a reason names, whatever the attempt's old mark, and lists the most frequent first.
 
 ## What's proved

@@ -102,3 +102,11 @@ test "brackets and the deck's words still rule out a slip in a short listed word
   expect judged("sin", :paired("sino", "sin"), "without: sin") == :mistake(:other_word("but"))
   expect judged("la\nto,,al", :paired("al", "la"), "the: la") == :mistake(:other_word("to"))
 }
+
+test "a listed word before an apostrophe or after a hyphen is protected only by brackets" {
+  sets = "object: m' l' le les"
+  expect judged("l'aime", :paired("m'aime", "l'aime"), sets) is :slip(_)
+  expect judged("[l'aime]", :paired("m'aime", "l'aime"), sets) == :mistake(:wrong_ending)
+  expect judged("donne-les", :paired("donne-le", "donne-les"), sets) is :slip(_)
+  expect judged("donne-[les]", :paired("donne-le", "donne-les"), sets) == :mistake(:wrong_ending)
+}
