@@ -14,7 +14,7 @@ pub table Keyboard | rows: Str {
 data Key { row: Int, across: Int }
 
 // Returns the letter whose key is held down to get this one. Most letters are their own.
-fn base_letter(letter: Char) -> Char {
+pub fn base_letter(letter: Char) -> Char {
   // The accent comes off first, since ǣ leaves æ, which is itself held down for.
   bare = unicode.nfd("{letter}").char_list()[0]
   match bare {

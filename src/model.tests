@@ -60,6 +60,29 @@ fn changes(meant: [Char], typed: [Char]) -> List<Change> {
   found
 }
 
+// Returns the word with each choice of its accents left off, apart from none of them.
+pub fn Model.barer_words(self, word: Str) -> List<Text> {
+  var words: List<Text> = [""]
+  for letter in unicode.graphemes(word) {
+    spellings = @spellings(letter)
+    words = words.flat_map(start => spellings.map(end => start + end))
+  }
+
+  words.filter(barer => barer != word)
+}
+
+// Returns each way to type the letter on its key, with all, some or none of its accents.
+fn Model.spellings(self, letter: Str) -> List<Text> {
+  key = @key(letter.char_list()[0])
+  if not @neighbors.has(key) { return [letter] }
+
+  pieces = unicode.nfd(letter).char_list()
+  var found: List<Text> = ["{pieces[0]}", "{unicode.nfd("{key}").char_list()[0]}"]
+  for accent in pieces[1..] { found += found.map(start => "{start}{accent}") }
+  composed = Set.of(found.map(each => unicode.nfc(each))).keys()
+  composed.filter(each => @key(each.char_list()[0]) == key)
+}
+
 pub fn Model.is_slip(self, meant: Entry, typed: Str) -> Bool {
   word = meant.text().char_list()
   changes(word, typed.char_list()).any(change => {

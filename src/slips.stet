@@ -1,7 +1,7 @@
 // Says whether a thumb could have turned one word into another. It knows nothing of cards.
 import unicode
 import ./keyboard { Keyboard }
-import ./spelling { letter_count }
+import ./spelling { is_accent, letter_count }
 
 // In a shorter word, one letter is too much of the word to guess that the rest was known.
 const min_word_letters = 4
@@ -170,10 +170,6 @@ pub fn find_slip(
     else => none
   }
 }
-
-// Normalizing joins an accent to its letter only if Unicode has one character for the pair. Others,
-// such as the stress mark in соба́ка, stay characters of their own.
-fn is_accent(c: Char) -> Bool { c is '\u{300}'..='\u{36f}' }
 
 // Says whether this character is an accent, and is on a letter that the keyboard has.
 fn has_accent_at(keyboard: Keyboard, word: [Char], at: Size) -> Bool {
