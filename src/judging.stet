@@ -100,6 +100,9 @@ pub fn judge(deck: Deck, card_words: [Word], keyboard: Keyboard, step: Step) -> 
       :mistake(:mix_up(Frozen.of(mix_up)))
     }
     :paired(typed, meant) => match find_slip(keyboard, meant, typed, deck.forms.has_word(meant)) {
+      some(_) if card_words.any(word => word.text == meant and changes_ending(word, typed)) => {
+        :mistake(:wrong_ending)
+      }
       some(slip) => objection(deck, card_words, typed, [meant]) else :slip(slip)
       none => :mistake(name_mistake(deck, card_words, typed, meant))
     }

@@ -110,3 +110,23 @@ test "a listed word before an apostrophe or after a hyphen is protected only by 
   expect judged("donne-les", :paired("donne-le", "donne-les"), sets) is :slip(_)
   expect judged("donne-[les]", :paired("donne-le", "donne-les"), sets) == :mistake(:wrong_ending)
 }
+
+test "accents may be left off a stem, but not off its protected ending" {
+  answer = each("téléphon[é]", "téléphoné; a téléphon[é]")
+  expect judged(answer, :paired("telephoné", "téléphoné")) == :slip(:accent)
+  expect judged(answer, :paired(each("téléphone", "telephone"), "téléphoné"))
+    == :mistake(:wrong_ending)
+  expect judged(each("[été]", "ét[é]"), :paired("ete", "été")) == :mistake(:wrong_ending)
+}
+
+test "a word may lose its accents, though another with the same letters has a protected ending" {
+  step = Step.paired(each("prefere", "préfere"), "préfère")
+  expect judged("je préfère mon préfér[é]", step) == :slip(:accent)
+}
+
+test "accents left off mustn't give a deck's word or part, a listed word or a mix-up" {
+  expect judged("sí\nif,,si", :paired("si", "sí")) == :mistake(:other_word("if"))
+  expect judged("d'été\nodd,,l'ete", :paired("d'ete", "d'été")) == :mistake(:other_word("odd"))
+  expect judged("côté", :paired("cote", "côté"), "any: cote") == :mistake(:wrong_form)
+  expect judged("créé", :paired("cree", "créé"), "past: -éé -ee") is :mistake(:mix_up(_))
+}

@@ -550,3 +550,131 @@ test "the starter list names Spanish mix-ups, and lets slips off" with scenarios
     }
   })
 }
+
+// ## Accents left off
+
+test "accents left off are one slip in a short word, and in one that has two" with scenarios {
+  with_tool(() => {
+    write_file(
+      "deck",
+      "id,prompt,answer\nday,a day without company in the library,un día sin compañía en la biblioteca\n",
+    )
+    expect run_command("mark deck day Un dia sin compania en la bibliotrca") == passed("""
+      typo: un día sin compañía en la biblioteca
+        dia for día (an accent)
+        compania for compañía (an accent)
+        bibliotrca for biblioteca (a neighboring key)
+
+      """)
+  })
+}
+
+test "some of a word's accents may be left off, and the rest typed" with scenarios {
+  with_tool(() => {
+    write_file(
+      "deck",
+      "id,prompt,answer\npupil,the pupil has already phoned,l'élève a déjà téléphoné\n",
+    )
+    expect run_command("mark --keyboard azerty deck pupil \"l'eleve a deja telephoné\"")
+      == passed("""
+        typo: l'élève a déjà téléphoné
+          l'eleve for l'élève (an accent)
+          deja for déjà (an accent)
+          telephoné for téléphoné (an accent)
+
+        """)
+  })
+}
+
+test "a stress mark and the dots of ё may be left off a short word" with scenarios {
+  with_tool(() => {
+    write_file("deck", "id,prompt,answer\nstill,she's still here,она́ ещё тут\n")
+    expect run_command("mark --keyboard russian deck still она еще тут") == passed("""
+      typo: она́ ещё тут
+        она for она́ (an accent)
+        еще for ещё (an accent)
+
+      """)
+  })
+}
+
+test "a letter with two accents may lose either or both" with scenarios {
+  with_tool(() => {
+    write_file("deck", "id,prompt,answer\nsome,some Vietnamese words,một số từ Việt\n")
+    expect run_command("mark deck some mot sô tu Viet") == passed("""
+      typo: một số từ việt
+        mot for một (an accent)
+        sô for số (an accent)
+        tu for từ (an accent)
+        viet for việt (an accent)
+
+      """)
+  })
+}
+
+test "ñ isn't n with an accent where it has its own key" with scenarios {
+  with_tool(() => {
+    write_file("deck", "id,prompt,answer\ncompany,a day in company,un día en compañía\n")
+    expect run_command("mark --keyboard spanish deck company un dia en compania") == failed("""
+      wrong: un día en compañía
+        dia for día (an accent)
+        compania for compañía (wrong word or spelling)
+
+      """)
+  })
+}
+
+test "an added accent in a short word is wrong, and so is a second slip" with scenarios {
+  with_tool(() => {
+    write_file("deck", "id,prompt,answer\nphone,the pupil's phone,le téléphone de l'élève\n")
+    expect run_command("mark deck phone \"le telephome dé l'eléve\"") == failed("""
+      wrong: le téléphone de l'élève
+        telephome for téléphone (wrong word or spelling)
+        dé for de (wrong word or spelling)
+        l'eléve for l'élève (wrong word or spelling)
+
+      """)
+  })
+}
+
+test "old marks are worked out as before, though accents left off now pass" with scenarios {
+  with_tool(() => {
+    write_file("deck", "id,prompt,answer\nsummer,the summer,l'été\nwheat,the wheat,le blé\n")
+    write_file(
+      "attempts",
+      """
+        date,card,typed
+        2026-11-02,summer,l'ete
+        2026-11-02,wheat,le blè
+        2026-11-03,summer,l'été
+        2026-11-03,wheat,le ble
+        2026-11-04,summer,l'ete
+        2026-11-04,wheat,le ble
+        2026-11-05,wheat,le blé
+        """,
+    )
+    expect run_command("remark deck attempts") == passed("""
+      Attempts marked again: 7
+                       correct  typo  wrong
+        passed before        2     2      1
+        failed before        0     2      0
+      Old marks: 0 saved, 7 worked out again
+
+      Failed before, but pass now: 2
+        date        card    typed  why
+        2026-11-02  summer  l'ete  l'ete for l'été (an accent)
+        2026-11-04  summer  l'ete  l'ete for l'été (an accent)
+
+      Passed before, but wrong: 1
+        date        card   typed   why
+        2026-11-02  wheat  le blè  blè for blé (wrong word or spelling)
+
+      Learned after all: 1
+        card    prompt      answer
+        summer  the summer  l'été
+
+      Wrongly counted as learned: none
+
+      """)
+  })
+}

@@ -42,6 +42,10 @@ test "a missing space is let off if it's the only slip" {
   expect verdict(["(el) coche roj[o]"], each("elcpche rojo", "elcoche rpjo", "cocheroja")) == :wrong
 }
 
+test "a missing space with accents left off is wrong" {
+  expect verdict(["un día así"], each("undia así", "undía asi")) == :wrong
+}
+
 test "another card's word is wrong, alone or among others" {
   expect verdict(["(el) perro"], each("pero", "el pero")) == :typo
   expect verdict(["(el) perro", "pero"], each("pero", "el pero")) == :wrong

@@ -84,6 +84,8 @@ fn Model.spellings(self, letter: Str) -> List<Text> {
 }
 
 pub fn Model.is_slip(self, meant: Entry, typed: Str) -> Bool {
+  if @barer_words(meant.text()).has(typed) { return true }
+
   word = meant.text().char_list()
   changes(word, typed.char_list()).any(change => {
     letters_before = word[..change.start].filter(c => not is_stress(c))
@@ -111,6 +113,12 @@ fn spoils_ending(meant: Entry, typed: Str) -> Bool {
   not meant.ending.is_empty()
     and changes(meant.text().char_list(), typed.char_list())
       .any(change => change.end > bracket or change.start == bracket)
+}
+
+// Says whether accents were left off the word, and not just off its stem.
+fn Model.bares_ending(self, word: Entry, typed: Str) -> Bool {
+  @barer_words(word.text()).has(typed)
+    and not @barer_words(word.stem).any(stem => stem + word.ending == typed)
 }
 
 fn parts(word: Str) -> List<Str> {
@@ -179,6 +187,9 @@ pub fn Model.verdict(self, answers: [List<Entry>], deck: [Entry], typed: [Text])
       are_slips = differing.all(at => {
         @is_slip(answer[at], typed[at])
           and not is_real_mistake[at]
+          and not answers.any(other => {
+            other.any(word => word.text() == words[at] and @bares_ending(word, typed[at]))
+          })
           and not has_other_part(deck, typed[at], [words[at]])
       })
 

@@ -1,5 +1,6 @@
 // Says whether a thumb could have turned one word into another. It knows nothing of cards.
 import unicode
+import ./accents { lacks_accents }
 import ./keyboard { Keyboard }
 import ./spelling { is_accent, letter_count }
 
@@ -151,6 +152,8 @@ pub fn find_slip(
   // It finds every slip that README.md lists, wherever in the word it is, and nothing else.
   claim (result is not none)
     == is_slip(keyboard, meant_word.char_list(), typed_word.char_list(), is_listed)
+
+  if lacks_accents(keyboard, meant_word, typed_word) { return :accent }
 
   meant = meant_word.char_list()
   typed = typed_word.char_list()

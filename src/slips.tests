@@ -73,8 +73,25 @@ test "an accent that stays a character of its own is still an accent" {
 
 test "a word's length is in letters, and not in bytes or accents" {
   expect find_slip(:russian, "она", "рна") is none
-  expect find_slip(:russian, "она\u{301}", each("рна\u{301}", "она")) is none
+  expect find_slip(:russian, "она\u{301}", each("рна\u{301}", "она\u{300}")) is none
   expect find_slip(:russian, "окно\u{301}", "ркно\u{301}") == :near_key
+}
+
+test "accents left off are one slip, however many they are and however short the word is" {
+  expect find_slip(:qwerty, "téléphone", "telephone") == :accent
+  expect find_slip(:qwerty, "día", "dia") == :accent
+  expect find_slip(:russian, "она\u{301}", "она") == :accent
+}
+
+test "accents left off leave no room for another slip" {
+  expect find_slip(:qwerty, "téléphone", each("telephome", "telèphone", "telephoné")) is none
+  expect find_slip(:qwerty, "l'été", each("lete", "l'eet", "l'et")) is none
+}
+
+test "only one accent may be added or changed, and not in a short word" {
+  expect find_slip(:qwerty, "téléphone", each("télèphone", "téléphoné")) == :accent
+  expect find_slip(:qwerty, "téléphone", each("tèlèphone", "téléphóné")) is none
+  expect find_slip(:qwerty, "día", each("dìa", "díá")) is none
 }
 
 // Every word of up to five letters from a, b and c.
