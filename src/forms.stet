@@ -124,13 +124,19 @@ fn Forms.first_fit(self, typed: Str, meant: Str, stem_size: Size, is_ending: Boo
     }
   }
 
-  members = if is_ending { @endings } else { @words }
-  typed_sets = try members.get(try typed.slice(stem_size, typed.size))
-  meant_sets = try members.get(try meant.slice(stem_size, meant.size))
-  if not is_stem(typed[..stem_size], is_ending) { return none }
-
-  set = try typed_sets.keys().filter(each => meant_sets.has(each)).min()
+  typed_form = try typed.slice(stem_size, typed.size)
+  meant_form = try meant.slice(stem_size, meant.size)
+  set = try @first_set(typed[..stem_size], typed_form, meant_form, is_ending)
   Fit { set, stem_size, is_ending }
+}
+
+fn Forms.first_set(self, stem: Str, first: Str, second: Str, is_ending: Bool) -> Size? {
+  members = if is_ending { @endings } else { @words }
+  first_sets = try members.get(first)
+  second_sets = try members.get(second)
+  if not is_stem(stem, is_ending) { return none }
+
+  first_sets.keys().filter(each => second_sets.has(each)).min()
 }
 
 fn is_stem(stem: Str, is_ending: Bool) -> Bool {
@@ -139,6 +145,12 @@ fn is_stem(stem: Str, is_ending: Bool) -> Bool {
   } else {
     stem.is_empty() or stem.ends_with("'")
   }
+}
+
+// Says whether these are different forms of one set, of a kind that can follow the stem.
+pub fn Forms.are_two_forms(self, stem: Str, first: Str, second: Str) -> Bool {
+  first != second
+    and [true, false].any(is_ending => { @first_set(stem, first, second, is_ending) is not none })
 }
 
 // The set's name, and its two forms as they're shown to the learner.

@@ -1,17 +1,18 @@
 // Decides whether one step of an alignment is right, a slip or a real mistake.
+import ./accents { lacks_accents }
 import ./alignment { Step }
 import ./answer { Word }
 import ./deck { Deck, is_in_deck, is_part_in_deck }
 import ./forms { MixUp, is_mix_up }
 import ./keyboard { Keyboard }
 import ./slips { Slip, find_slip, is_one_edit, is_slip }
-import ./spelling { has_part, parts }
+import ./spelling { has_part, letter_bounds, parts }
 
 pub type Mistake =
   | mix_up(Frozen<MixUp>)  // Held inline, it would double the size of every finding.
   | wrong_ending
   | other_word(card: Text)
-  | wrong_form  // a listed word, or a mix-up of another of the card's words
+  | wrong_form  // a listed word, or another form that isn't a mix-up of the meant word
   | wrong_word
   | missing_word
   | extra_word
@@ -103,7 +104,11 @@ pub fn judge(deck: Deck, card_words: [Word], keyboard: Keyboard, step: Step) -> 
       some(_) if card_words.any(word => word.text == meant and changes_ending(word, typed)) => {
         :mistake(:wrong_ending)
       }
-      some(slip) => objection(deck, card_words, typed, [meant]) else :slip(slip)
+      some(_) if objection(deck, card_words, typed, [meant]) is some(finding) => finding
+      some(_) if lacks_accents(keyboard, meant, typed) and changes_form(deck, typed, meant) => {
+        :mistake(:wrong_form)
+      }
+      some(slip) => :slip(slip)
       none => :mistake(name_mistake(deck, card_words, typed, meant))
     }
     :joined(first, second) => {
@@ -146,6 +151,20 @@ fn source_card(deck: Deck, typed: Str, meant: [Str]) -> Text? {
 fn changes_ending(word: Word, typed: Str) -> Bool {
   not word.ending().is_empty()
     and (typed.bytes.starts_with(word.stem()) or not typed.bytes.ends_with(word.ending()))
+}
+
+// Says whether the words end in different forms of one set, after the same number of letters. If
+// the stem has lost accents too, as in "enseno" for enseñó, that's no mix-up, but it's as wrong.
+fn changes_form(deck: Deck, typed: Str, meant: Str) -> Bool {
+  typed_bounds = letter_bounds(typed)
+  for n, bound in letter_bounds(meant) {
+    typed_bound = typed_bounds.get(n) else break
+    if deck.forms.are_two_forms(meant[..bound], typed[typed_bound..], meant[bound..]) {
+      return true
+    }
+  }
+
+  false
 }
 
 // Chooses the most helpful name for a difference that's already known to be a mistake.

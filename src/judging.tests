@@ -130,3 +130,14 @@ test "accents left off mustn't give a deck's word or part, a listed word or a mi
   expect judged("côté", :paired("cote", "côté"), "any: cote") == :mistake(:wrong_form)
   expect judged("créé", :paired("cree", "créé"), "past: -éé -ee") is :mistake(:mix_up(_))
 }
+
+test "one form for another is wrong, even if the stem has lost its accents too" {
+  expect judged("enseñó", :paired("enseno", "enseñó"), "verb: -o -ó") == :mistake(:wrong_form)
+  expect judged("enseñó", :paired("ensenó", "enseñó"), "verb: -o -ó") == :slip(:accent)
+  expect judged("é'là", :paired("e'la", "é'là"), "any: la là") == :mistake(:wrong_form)
+}
+
+test "accents may be left off a listed ending, if that gives no other form of its set" {
+  sets = each("verb: -a -ó", "now: -o; then: -ó", "verb: -no -ó -", "or: o ó")
+  expect judged("enseñó", :paired("enseno", "enseñó"), sets) == :slip(:accent)
+}

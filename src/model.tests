@@ -169,6 +169,18 @@ pub fn mixed_pair(list: [Listed], typed: Str, meant: Str) -> Pair? {
   pairs.min_by(pair => (pair.set_start, pair.stem.char_count(), pair.wanted.starts_with("-")))
 }
 
+// Says whether putting back just the accents of a stem would give a mix-up, with that stem.
+fn Model.hides_mix_up(self, typed: Str, meant: Str) -> Bool {
+  @barer_words(meant).has(typed) and @list.any(wanted => {
+    stem = meant.strip_suffix(wanted.form.trim_prefix("-")) else return false
+    @list.any(other => {
+      form = other.form.trim_prefix("-")
+      mixed_pair([wanted, other], "{stem}{form}", meant) is not none
+        and @barer_words(stem).any(barer => "{barer}{form}" == typed)
+    })
+  })
+}
+
 // `answers` is all that the card allows, written out, and `deck` is every word of every card.
 pub fn Model.verdict(self, answers: [List<Entry>], deck: [Entry], typed: [Text]) -> Verdict {
   if answers.any(answer => answer.map(word => word.text()) == typed) { return :correct }
@@ -187,6 +199,7 @@ pub fn Model.verdict(self, answers: [List<Entry>], deck: [Entry], typed: [Text])
       are_slips = differing.all(at => {
         @is_slip(answer[at], typed[at])
           and not is_real_mistake[at]
+          and not @hides_mix_up(typed[at], words[at])
           and not answers.any(other => {
             other.any(word => word.text() == words[at] and @bares_ending(word, typed[at]))
           })
