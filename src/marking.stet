@@ -1,4 +1,5 @@
 // Marks a typed answer as correct, a typo or wrong.
+import ./accents { lacks_accents }
 import ./alignment { Cost, Rank, Step, is_join_alone }
 import ./answer { Answer, Word, allowed_words_are_on_card, is_allowed, is_on_card }
 import ./deck { Deck, is_in_deck, is_part_in_deck }
@@ -63,7 +64,7 @@ pub fn mark(deck: Deck, answer: Answer, keyboard: Keyboard, typed: [Text]) -> Ma
   closest = alignment.closest(
     answer,
     typed,
-    step => cost(step, judge(deck, words, keyboard, step)),
+    step => cost(keyboard, step, judge(deck, words, keyboard, step)),
     (word, meant) => rank(deck, word, meant),
   )
   closest_mark = mark_steps(deck, answer, keyboard, typed, closest)
@@ -79,17 +80,21 @@ pub fn mark(deck: Deck, answer: Answer, keyboard: Keyboard, typed: [Text]) -> Ma
 
 // The weights of mistakes only choose which explanation a wrong answer gets. A mix-up is just
 // light enough to be chosen over another near miss.
-fn cost(step: Step, finding: Finding) -> Cost {
+fn cost(keyboard: Keyboard, step: Step, finding: Finding) -> Cost {
   match finding {
     :right => Cost {}
     :slip(_) | :missing_space => Cost { slips: 1 }
     :mistake(:mix_up(_)) => Cost { mistakes: 99 }
     :mistake(:wrong_ending) => Cost { mistakes: 100 }
-    :mistake(_) if step is :paired(typed, meant) and is_one_edit(meant, typed) => Cost {
-      mistakes: 100,
+    :mistake(_) if step is :paired(typed, meant) and is_near_miss(keyboard, meant, typed) => {
+      Cost { mistakes: 100 }
     }
     :mistake(_) => Cost { mistakes: 300 }
   }
+}
+
+fn is_near_miss(keyboard: Keyboard, meant: Str, typed: Str) -> Bool {
+  is_one_edit(meant, typed) or lacks_accents(keyboard, meant, typed)
 }
 
 // A mix-up of several words in a choice goes by the first set, and then the shortest stem.

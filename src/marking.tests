@@ -87,6 +87,11 @@ test "one near miss is closer than two mix-ups" {
   expect lined_up("el niño; la piña", "la niña") == "la piña"
 }
 
+test "a wrong word is lined up with one whose accents it lacks" {
+  expect marked([each("bord/côté", "bord; côté"), "cote"], "cote").notes
+    == [Note { step: :paired("cote", "côté"), finding: :mistake(:other_word("1")) }]
+}
+
 // ## A plain model
 // It writes out every allowed answer and every slip, and calls nothing of the program's. Its words
 // use only q, w and p, of which q and w are neighbors.
