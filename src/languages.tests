@@ -218,7 +218,7 @@ fn Wording.answers(self, words: [Entry]) -> List<List<Entry>> {
   answers
 }
 
-type Typing = slipped(u16) | edited(u16) | no_space | left_out | instead(Pick) | exactly
+type Typing = slipped(u16) | edited(u16) | barer(u8) | no_space | left_out | instead(Pick) | exactly
 
 fn type_out(keyboard: Keyboard, plain: Model, word: Entry, typing: Typing) -> Text {
   match typing {
@@ -229,6 +229,10 @@ fn type_out(keyboard: Keyboard, plain: Model, word: Entry, typing: Typing) -> Te
     }
     :edited(n) => {
       all = edits(keyboard, word.text())
+      "{all[Int(n) % all.size]} "
+    }
+    :barer(n) => {
+      all = plain.barer_words(word.text()) + [word.text()]
       "{all[Int(n) % all.size]} "
     }
     :no_space => word.text()
@@ -320,4 +324,48 @@ test "with a list, whole decks agree with the model" (
 ) {
   set_time_limit(120s)
   expect_model_verdicts(keyboard, listed(sets(keyboard)), sketches, pick, typings, look)
+}
+
+// ## Accents left off
+
+const accented_words = """
+  à día enseñó compañía l'été côté créée œufs größe für lǜ số được ǿl ọ\u{300}rọ\u{300} żółć
+  её\u{301} объём мо\u{301}й
+  """
+
+const accented_sets = "verb: -o -ó -ía -ia; past: -e -é -ée; plural: - -s; word: a fur ete été"
+
+test "every choice of accents left off agrees with the model, wherever the bracket is" {
+  set_time_limit(120s)
+  keyboard = each(Keyboard.all)
+  list = listed(each("", accented_sets))
+  plain = Model(keyboard, list)
+  other = Entry { stem: "d'cote", ending: "" }
+  for id, text in accented_words.words().list() {
+    look = Look.all[id % Look.all.size]
+    tries = Model(:qwerty).barer_words(text) + Model(:russian).barer_words(text)
+    expect not tries.is_empty()
+    for letters in 0..=unicode.grapheme_count(text) {
+      stem = unicode.first_graphemes(text, letters)
+      word = Entry { stem, ending: text[stem.size..] }
+      cards = read_deck([look.notation(word), other.stem], list)
+      for typed in tries {
+        expect (word, typed, verdict(cards, 0, keyboard, look.typed(typed)))
+          == (word, typed, plain.verdict([[word]], [word, other], [typed]))
+      }
+    }
+  }
+}
+
+test "every single edit of a word that has lost its accents agrees with the model" {
+  set_time_limit(120s)
+  keyboard = each(Keyboard.all)
+  plain = Model(keyboard)
+  for word in entries(keyboard) {
+    cards = read_deck([Look.plain.notation(word)])
+    for typed in plain.barer_words(word.text()).flat_map(barer => edits(keyboard, barer)) {
+      expect (word, typed, verdict(cards, 0, keyboard, typed))
+        == (word, typed, plain.verdict([[word]], [word], [typed]))
+    }
+  }
 }
