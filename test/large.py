@@ -51,3 +51,8 @@ assert run("mark", "--forms", "forms.csv", "long.csv", "long", mixed_up, exit_co
 write("pasted.csv", ["date,card,typed", "2026-01-01,0," + "yobien " * 100_000])
 assert "Attempts marked again: 1\n" in run("remark", "deck.csv", "pasted.csv")
 assert "Forms mixed up: none\n" in run("remark", "--forms", "forms.csv", "deck.csv", "pasted.csv")
+
+# A word with 100,000 accents, and a letter with 10,000.
+write("accents.csv", ["id,prompt,answer", "word,," + "é" * 100_000, "letter,,x" + "\u0301\u0323" * 5_000])
+assert run("mark", "accents.csv", "word", "e" * 100_000).count("(an accent)") == 1
+assert run("mark", "accents.csv", "letter", "x" + "\u0301" * 5_000).count("(an accent)") == 1
