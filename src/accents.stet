@@ -3,8 +3,24 @@ import unicode
 import ./keyboard { Keyboard, base_letter }
 import ./spelling { letter_bounds }
 
+// Each letter is typed in its place, as it is or barer.
+spec fn keeps_each_letter(keyboard: Keyboard, meant: Str, typed: Str) -> Bool {
+  letter_bounds(typed).size == letter_bounds(meant).size
+    and every n in 0..letter_bounds(meant).size - 1 {
+      letter(meant, n) is some(wanted)
+        and letter(typed, n) is some(given)
+        and (given == wanted or is_barer_letter(keyboard, wanted, given))
+    }
+}
+
+spec fn letter(word: Str, n: Int) -> Str? {
+  word.slice(letter_bounds(word)[n], letter_bounds(word)[n + 1])
+}
+
 // Says whether the typed word is the meant one with some or all of its accents left off.
 pub fn lacks_accents(keyboard: Keyboard, meant: Str, typed: Str) -> Bool {
+  claim result == (typed != meant and keeps_each_letter(keyboard, meant, typed))
+
   meant_bounds = letter_bounds(meant)
   typed_bounds = letter_bounds(typed)
   if typed == meant or typed_bounds.size != meant_bounds.size { return false }
@@ -22,11 +38,14 @@ pub fn lacks_accents(keyboard: Keyboard, meant: Str, typed: Str) -> Bool {
 fn is_barer_letter(keyboard: Keyboard, meant: Str, typed: Str) -> Bool {
   wanted = unicode.nfd(meant).char_list()
   given = unicode.nfd(typed).char_list()
+  if wanted.is_empty() or given.is_empty() { return false }
 
   // Unicode doesn't take ø or ß apart, so their plain letters come from the keyboard.
   (given[0] == wanted[0] or given[0] == base_letter(wanted[0]))
     and is_subsequence(given[1..], wanted[1..])
-    and keyboard.share_a_key(meant.char_list()[0], typed.char_list()[0])
+    and meant.chars.first() is some(meant_letter)
+    and typed.chars.first() is some(typed_letter)
+    and keyboard.share_a_key(meant_letter, typed_letter)
 }
 
 fn is_subsequence(kept: [Char], accents: [Char]) -> Bool {

@@ -19,7 +19,7 @@ test "a letter with two accents may lose either or both" {
 
 test "an accent that's added, changed or moved isn't left off, and nor is a letter" {
   expect not lacks_accents(:qwerty, "élève", each("élève", "eléve", "elevé", "elev", "elevr", ""))
-  expect not lacks_accents(:qwerty, "ø", each("ó", "œ", "ǿ"))
+  expect not lacks_accents(:qwerty, "ø", each("ó", "œ", "ǿ", ""))
   expect not lacks_accents(:qwerty, "số", each("sồ", "sò", "só\u{302}"))
   expect not lacks_accents(:qwerty, "straße", "strasse")
 }

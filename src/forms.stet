@@ -149,6 +149,14 @@ fn is_stem(stem: Str, is_ending: Bool) -> Bool {
 
 // Says whether these are different forms of one set, of a kind that can follow the stem.
 pub fn Forms.are_two_forms(self, stem: Str, first: Str, second: Str) -> Bool {
+  claim result
+    == (first != second and any set: Size {
+      any is_ending: Bool {
+        can_follow(self, stem, first, set, is_ending)
+          and can_follow(self, stem, second, set, is_ending)
+      }
+    })
+
   first != second
     and [true, false].any(is_ending => { @first_set(stem, first, second, is_ending) is not none })
 }

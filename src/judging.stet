@@ -27,13 +27,29 @@ pub spec fn respects_ending(word: Word, typed: Str) -> Bool {
       and not typed.bytes.starts_with(word.text.bytes[..word.stem_size]))
 }
 
+// It respects the meant word's ending, wherever on the card that's protected.
+spec fn respects_own_ending(card_words: [Word], typed: Str, meant: Str) -> Bool {
+  every word in card_words {
+    if word.text == meant { respects_ending(word, typed) }
+  }
+}
+
+// After the same number of letters, the words go on with two forms of one set.
+spec fn end_in_two_forms(deck: Deck, typed: Str, meant: Str) -> Bool {
+  typed_bounds = letter_bounds(typed)
+  bounds = letter_bounds(meant)
+  any n in 0..min(bounds.size, typed_bounds.size) {
+    deck.forms.are_two_forms(meant[..bounds[n]], typed[typed_bounds[n]..], meant[bounds[n]..])
+  }
+}
+
 // It's a listed whole word, or a mix-up of some word on the card.
 pub spec fn is_another_form(deck: Deck, card_words: [Word], typed: Str) -> Bool {
   deck.forms.has_word(typed) or any word in card_words { is_mix_up(deck.forms, typed, word.text) }
 }
 
 // What has to be true of a mistyped word before it's let off. It has to respect the ending of each
-// word on the card that it might be a slip for, and not just the one that it was lined up with.
+// word on the card that it's one edit from, and not just the one that it was lined up with.
 pub spec fn is_excusable(deck: Deck, card_words: [Word], typed: Str) -> Bool {
   typed.size <= Size.max_items()
     and not is_in_deck(deck, typed)
@@ -52,11 +68,12 @@ pub spec fn adds_no_deck_part(deck: Deck, typed: Str, meant: [Str]) -> Bool {
   }
 }
 
-pub spec fn is_harmless(deck: Deck, card_words: [Word], step: Step) -> Bool {
+pub spec fn is_harmless(deck: Deck, card_words: [Word], keyboard: Keyboard, step: Step) -> Bool {
   match step {
     :paired(typed, meant) => {
       typed == meant
-        or (is_one_edit(meant, typed)
+        or ((is_one_edit(meant, typed) or lacks_accents(keyboard, meant, typed))
+          and respects_own_ending(card_words, typed, meant)
           and is_excusable(deck, card_words, typed)
           and adds_no_deck_part(deck, typed, [meant]))
     }
@@ -78,17 +95,24 @@ pub spec fn is_at_most_a_slip(
   meant: Str,
 ) -> Bool {
   typed == meant
-    or (is_slip(keyboard, meant.char_list(), typed.char_list(), deck.forms.has_word(meant))
+    or (is_slip(keyboard, meant, typed, deck.forms.has_word(meant))
+      and respects_own_ending(card_words, typed, meant)
       and not is_mix_up(deck.forms, typed, meant)
+      and not (lacks_accents(keyboard, meant, typed) and end_in_two_forms(deck, typed, meant))
       and is_excusable(deck, card_words, typed)
       and adds_no_deck_part(deck, typed, [meant]))
 }
 
 // `card_words` is every word of the card that's being answered.
 pub fn judge(deck: Deck, card_words: [Word], keyboard: Keyboard, step: Step) -> Finding {
-  claim if result is not :mistake(_) { is_harmless(deck, card_words, step) }
+  claim if result is not :mistake(_) { is_harmless(deck, card_words, keyboard, step) }
   claim if step is :paired(typed, meant) {
     (result is not :mistake(_)) == is_at_most_a_slip(deck, card_words, keyboard, typed, meant)
+  }
+
+  // Accents left off never pass unmentioned, or as another kind of slip.
+  claim if step is :paired(typed, meant) and lacks_accents(keyboard, meant, typed) {
+    result is :slip(:accent) | :mistake(_)
   }
 
   // A mix-up is always given as the reason, and nothing else is called one.
@@ -156,6 +180,8 @@ fn changes_ending(word: Word, typed: Str) -> Bool {
 // Says whether the words end in different forms of one set, after the same number of letters. If
 // the stem has lost accents too, as in "enseno" for enseñó, that's no mix-up, but it's as wrong.
 fn changes_form(deck: Deck, typed: Str, meant: Str) -> Bool {
+  claim result == end_in_two_forms(deck, typed, meant)
+
   typed_bounds = letter_bounds(typed)
   for n, bound in letter_bounds(meant) {
     typed_bound = typed_bounds.get(n) else break

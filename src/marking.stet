@@ -38,7 +38,7 @@ pub fn mark(deck: Deck, answer: Answer, keyboard: Keyboard, typed: [Text]) -> Ma
   claim if result.verdict == :typo {
     result.notes.flat_map(note => note.step.typed_words()) == typed
       and is_allowed(answer, result.notes.flat_map(note => note.step.meant_words()))
-      and every note in result.notes { is_harmless(deck, answer.words(), note.step) }
+      and every note in result.notes { is_harmless(deck, answer.words(), keyboard, note.step) }
   }
 
   // And each word that differs is a slip on this keyboard.
@@ -146,7 +146,7 @@ pub proof fn a_typo_does_no_harm(deck: Deck, answer: Answer, keyboard: Keyboard,
   }
 
   notes = mark(deck, answer, keyboard, typed).notes
-  harmless_changes_are_excusable(deck, answer.words(), notes)
+  harmless_changes_are_excusable(deck, answer.words(), keyboard, notes)
   allowed_words_are_on_card(answer, notes.flat_map(note => note.step.meant_words()))
 
   // Some word was changed, so it isn't in the deck, and no card's answer has such a word.
@@ -178,8 +178,13 @@ pub proof fn a_typo_has_no_other_form(
   a_typo_does_no_harm(deck, answer, keyboard, typed)
 }
 
-proof fn harmless_changes_are_excusable(deck: Deck, words: [Word], notes: [Note]) {
-  require every note in notes { is_harmless(deck, words, note.step) }
+proof fn harmless_changes_are_excusable(
+  deck: Deck,
+  words: [Word],
+  keyboard: Keyboard,
+  notes: [Note],
+) {
+  require every note in notes { is_harmless(deck, words, keyboard, note.step) }
 
   spec typed = notes.flat_map(note => note.step.typed_words())
   spec meant = notes.flat_map(note => note.step.meant_words())
@@ -196,6 +201,6 @@ proof fn harmless_changes_are_excusable(deck: Deck, words: [Word], notes: [Note]
 
   last = notes.last() else return
   earlier = notes[..notes.size - 1]
-  harmless_changes_are_excusable(deck, words, earlier)
+  harmless_changes_are_excusable(deck, words, keyboard, earlier)
   prove typed == earlier.flat_map(note => note.step.typed_words()) + last.step.typed_words()
 }

@@ -91,7 +91,17 @@ pub fn is_one_edit(meant: Str, typed: Str) -> Bool {
   single_edit(meant.char_list(), typed.char_list()) is not none
 }
 
-pub spec fn is_slip(keyboard: Keyboard, meant: [Char], typed: [Char], is_listed: Bool) -> Bool {
+pub spec fn is_slip(keyboard: Keyboard, meant: Str, typed: Str, is_listed: Bool) -> Bool {
+  lacks_accents(keyboard, meant, typed)
+    or is_one_edit_slip(keyboard, meant.char_list(), typed.char_list(), is_listed)
+}
+
+spec fn is_one_edit_slip(
+  keyboard: Keyboard,
+  meant: [Char],
+  typed: [Char],
+  is_listed: Bool,
+) -> Bool {
   any change: Edit {
     is_slip_by(keyboard, meant, change, typed)
       and (is_listed
@@ -147,11 +157,15 @@ pub fn find_slip(
   typed_word: Str,
   is_listed: Bool = false,
 ) -> Slip? {
-  claim if result is not none { is_one_edit(meant_word, typed_word) }
+  claim if result is not none {
+    is_one_edit(meant_word, typed_word) or lacks_accents(keyboard, meant_word, typed_word)
+  }
+
+  // Accents left off are one slip, however many they are and however short the word is.
+  claim if lacks_accents(keyboard, meant_word, typed_word) { result == :accent }
 
   // It finds every slip that README.md lists, wherever in the word it is, and nothing else.
-  claim (result is not none)
-    == is_slip(keyboard, meant_word.char_list(), typed_word.char_list(), is_listed)
+  claim (result is not none) == is_slip(keyboard, meant_word, typed_word, is_listed)
 
   if lacks_accents(keyboard, meant_word, typed_word) { return :accent }
 

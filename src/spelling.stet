@@ -11,6 +11,8 @@ pub fn is_accent(c: Char) -> Bool { c is '\u{300}'..='\u{36f}' }
 // Returns each place where the word can be cut without parting a letter from its accents, in bytes.
 // They include its start and its end.
 pub fn letter_bounds(word: Str) -> List<Size> {
+  claim every at in result { word.is_boundary(at) }
+
   var bounds: List<Size> = [0]
   for (at, c) in unicode.char_indices(word) {
     if at > 0 and not is_accent(c) { bounds.push(at) }
