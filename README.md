@@ -32,9 +32,19 @@ A slash is always a choice of whole words. So a card is refused if a word of one
 Case, extra spaces and punctuation are ignored, but accents, apostrophes and hyphens count. That's the old module's normalizing, where punctuation doesn't separate words. So a card is refused if it has a comma, `…` or two or more full stops directly between two letters: write `ne... pas` with its space. `z.B.` and `3,5` are each one word. NOTES.md has its other quirks.
 
 ## Typos
-Each word of four letters or more may have one slip: a neighboring key, a wrong or missing accent, two letters swapped, a dropped letter, or an extra one that repeats or neighbors the key beside it. Two letters differ by an accent only if they're on the same key of your keyboard, so "manana" is a typo for `mañana` on qwerty, but wrong on the Spanish keyboard. Leaving out an apostrophe between two letters is a slip in a word of any length, as in "jai" for `j'ai`. One missing space is a slip too, if all else is right. Nothing is a slip if it touches a protected ending, or gives a word that's in any card's answer.
+Each word of four letters or more may have one slip: a neighboring key, an accent that's added or changed, two letters swapped, a dropped letter, or an extra one that repeats or neighbors the key beside it. Two letters differ by an accent only if they're on the same key of your keyboard, so "manana" is a typo for `mañana` on qwerty, but wrong on the Spanish keyboard. Leaving out an apostrophe between two letters is a slip in a word of any length, as in "jai" for `j'ai`. One missing space is a slip too, if all else is right. Nothing is a slip if it touches a protected ending, or gives a word that's in any card's answer.
 
 That goes for a word's parts too, which are the pieces that its apostrophes separate. Nothing is a slip if it has a part that wasn't in what you meant, and that's a part of any word in any card's answer. So with `l'ami` and `ange` in the deck, "ami" is wrong for `amie`, and "l'ange" for `l'angle`, but "l'agnle" is a typo. Hyphens don't make parts, and prompts don't count.
+
+**Accents left off count as one slip,** however many they are and however short the word is. So "telephone" is a typo for `téléphone`. It's never marked correct, and the word is shown once, with its accents.
+
+    $ tmp/main mark sample/deck.csv morning "buen dia"
+    typo: buen día
+      dia for día (an accent)
+
+- Each letter has to stay on its key, so "compania" is a typo for `compañía` on qwerty, but wrong on the Spanish keyboard. A stress mark counts, and so does typing ø or ß as its key's plain letter. A letter with two accents may lose either or both.
+- That's the word's one slip, so a neighboring key or a wrong accent in the same word makes it wrong. So does a missing space anywhere in the answer.
+- What bars any slip bars this one: a protected ending, a word from the deck, or another form (below). So "telephoné" is a typo for `téléphon[é]`, but "telephone" is wrong.
 
 ## Forms
 Brackets protect one card. To protect the whole deck, list your language's forms once, and give either command `--forms FILE`. sample/spanish-forms.csv is a starter list for Spanish, with regular verbs, gender, plurals and articles, and a few short words that are easily taken for articles.
@@ -57,6 +67,7 @@ The file has the columns `set` and `form`, and each row puts one form in a set. 
 
 A typed word is a *mix-up* of a card's word if they're the same stem followed by different forms of one set. Either both forms are endings, and the stem has a letter, or both are whole words, and the stem is empty or ends in an apostrophe. So with `il` and `ils` in a set, "qu'il" is a mix-up of `qu'ils`, but "outil" isn't one of `outils`.
 - A mistyped word, or two run together, is never a slip if it's a mix-up of any word on the card, or is a listed whole word. The reason names the set if the word is lined up with one that it's a mix-up of.
+- Nor is one form for another let off when the stem has lost its accents too, as in "enseno" for `enseñó`. That isn't a mix-up, so the reason names no set.
 - A listed whole word may have its one slip however short it is.
 - Other slips in a listed ending are still typos, like "hablp" for `hablo`, unless brackets or the deck's words rule them out.
 
@@ -71,9 +82,10 @@ A typed word is a *mix-up* of a card's word if they're the same stem followed by
 - A typo is never the answer to any card, and none of its mistyped words is in any card's answer. Nor has one gained a part that's a part of any word in those answers.
 - None of a typo's mistyped words is a listed whole word, or a mix-up of any word on the card.
 - Every mix-up of one word for another is found, by the first set that fits and then the shortest stem, and nothing else is taken for one.
+- Accents left off are one slip, however many they are and however short the word is. If the word is let off, it's as an accent.
 - If each word of an allowed answer is typed right, or with one of the slips above, the answer passes. No other misspelling is let off, apart from one missing space in an answer that's otherwise exact.
 
-They stop at the keyboard: which key a letter is on, which keys touch, and what counts as an accent, are only tested. Which words a wrong answer is lined up with, and how a mix-up's set and forms are written, are only tested. It's also only tested that one missing space does get forgiven, and that the `mark` command passes on your answer and prints its verdict. The search is proved to find an alignment with no mistake if there is one, but that it leads from the typed words to an allowed answer is checked on every call. What's proved of typos relies on that check.
+They stop at the keyboard: which key a letter is on, which keys touch, what counts as an accent, where a word's letters start, and whether one letter is another with accents left off, are only tested. Which words a wrong answer is lined up with, and how a mix-up's set and forms are written, are only tested. It's also only tested that one missing space does get forgiven, and that the `mark` command passes on your answer and prints its verdict. The search is proved to find an alignment with no mistake if there is one, but that it leads from the typed words to an allowed answer is checked on every call. What's proved of typos relies on that check.
 
 **Marking again.** These hold for any deck and attempts, once they've been read.
 - Every attempt counts once, by date and then by its place in the file, unless its card isn't in the deck.
@@ -88,6 +100,7 @@ No proof says that the program never crashes. The limits in package.stet let it 
 ## What's only tested
 - **From a deck's text to the verdict,** which takes in the CSV, the notation and the Python module. Marks are compared with a plain model's on all five keyboards, with accents, Cyrillic, capitals and punctuation: every single edit of some 80 words, every slip and missing space among 20 words that share parts, and generated decks of up to four cards (src/languages.tests). One part is proved: a stem ends between characters, and right at the bracket unless normalizing changed it.
 - **From a list's text to its mix-ups.** Every pair of 85 short words is compared with a plain model on generated lists (src/forms.tests), and the single edits and generated decks above are run with a list too. The counts and order of the forms mixed up are compared with a model (src/mix_ups.tests). The rows that are refused, and the starter list, have examples.
+- **Accents left off.** Each pair of some 250 letters is compared with a plain model on every keyboard (src/accents.tests). So is each choice of accents left off 19 words, with the bracket at every letter, and with and without a list (src/languages.tests).
 - **Which cards are refused:** each pair of word lengths around a slash, and each kind of gap between letters (src/notation.tests).
 - **The files' layout:** columns in any order and case, missing columns and blank rows (src/files.tests).
 - **The keyboards.** Every key's neighbors, and about a hundred accented letters, are compared with lists written by hand (src/keys.tests). So is every letter that's typed for another (src/slips.tests).
