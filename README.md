@@ -79,13 +79,21 @@ A typed word is a *mix-up* of a card's word if they're the same stem followed by
 **Marking.** These hold for any deck, list of forms and answer, once they've been read and normalized.
 - An answer is marked correct exactly when its card allows it.
 - A typo never has a mistake in a protected ending.
-- A typo is never the answer to any card, and none of its mistyped words is in any card's answer. Nor has one gained a part that's a part of any word in those answers.
+- A typo is never the answer to any card, and none of its mistyped words is a word from the deck. Nor does a mistyped word bring in a part of one, such as the `ami` of `l'ami`.
 - None of a typo's mistyped words is a listed whole word, or a mix-up of any word on the card.
-- Every mix-up of one word for another is found, by the first set that fits and then the shortest stem, and nothing else is taken for one.
-- Accents left off are one slip, however many they are and however short the word is. If the word is let off, it's as an accent.
-- If each word of an allowed answer is typed right, or with one of the slips above, the answer passes. No other misspelling is let off, apart from one missing space in an answer that's otherwise exact.
+- When two words are compared, they're found to be a mix-up exactly when they are one, by the first set that fits and then the shortest stem.
+- Accents left off are one slip, however many they are and however short the word is.
+- An answer passes if each word is right or has one slip that nothing bars. No other misspelling is let off, apart from one missing space in an answer that's otherwise exact.
 
-They stop at the keyboard: which key a letter is on, which keys touch, what counts as an accent, where a word's letters start, and whether one letter is another with accents left off, are only tested. Which words a wrong answer is lined up with, and how a mix-up's set and forms are written, are only tested. It's also only tested that one missing space does get forgiven, and that the `mark` command passes on your answer and prints its verdict. The search is proved to find an alignment with no mistake if there is one, but that it leads from the typed words to an allowed answer is checked on every call. What's proved of typos relies on that check.
+A slip can be barred by the deck's words, the list of forms or a protected ending. That ending may be another word's, if the mistyped word is one edit from that word. So "le ble" is wrong for `[le] blé`, though only an accent was left off.
+
+These parts of marking are only tested:
+- **Keys and accents:** which key a letter is on, which keys touch, what counts as an accent and which letter it's on, and whether one letter is another with accents left off.
+- **What you're shown:** which of the card's words yours is compared with, and the reason that's given. A missed accent can go unshown: "cle" for `clef/clé` is called a dropped letter.
+- That one missing space does get forgiven.
+- That the `mark` command hands your answer to the proved code, and prints its verdict.
+
+What's proved of typos relies on one rule that's checked on every call: that all of your words were lined up with an answer that the card allows. If they weren't, the program stops and gives no mark.
 
 **Marking again.** These hold for any deck and attempts, once they've been read.
 - Every attempt counts once, by date and then by its place in the file, unless its card isn't in the deck.
@@ -93,7 +101,7 @@ They stop at the keyboard: which key a letter is on, which keys touch, what coun
 - A card is chosen as wrongly learned exactly when its last N attempts passed by the old marks and not by the new, and as learned after all in the opposite case. None is chosen twice.
 - So no card is called wrongly learned unless you were passed for an answer to it that's now wrong.
 
-They stop at the list of cards. Printing it, and the rest of the report, is only tested.
+The old check is given the card's first answer, with all of its optional words and the first of each choice. Writing that answer out is only tested, as is the old check itself. So is printing the chosen cards, and the rest of the report.
 
 No proof says that the program never crashes. The limits in package.stet let it read the files that you name and write none, which is enforced as it runs.
 
