@@ -678,3 +678,31 @@ test "old marks are worked out as before, though accents left off now pass" with
       """)
   })
 }
+
+// ## Protected endings after a stem that has lost its accents
+
+const accented_forms = "set,form\nverb,-o\nverb,-ió\nverb,-í\ngender,-\ngender,-e\n"
+
+test "a stem's last letter doesn't stand in for a missing ending" with scenarios {
+  with_tool(() => {
+    write_file(
+      "deck",
+      "id,prompt,answer\nwent,they went (f) tired,elles sont allé[es] fatigué[es]\n",
+    )
+    expect run_command("mark deck went elles sont alles fatiguees") == failed("""
+      wrong: elles sont allées fatiguées
+        alles for allées (wrong ending)
+        fatiguees for fatiguées (an accent)
+
+      """)
+    expect mark_with_forms(["fatigué[e]"], "fatigue", "set,form\n")
+      == failed("wrong: fatiguée\n  fatigue for fatiguée (wrong ending)\n")
+  })
+}
+
+test "a stem may lose its accents if the card allows it without the ending" with scenarios {
+  with_tool(() => {
+    expect mark_with_forms(["fatigué[e]/fatigué"], "fatigue", accented_forms)
+      == passed("typo: fatigué\n  fatigue for fatigué (an accent)\n")
+  })
+}
