@@ -5,9 +5,10 @@ import ./deck { Deck }
 import ./forms
 import ./keyboard { Keyboard }
 import ./keys
-import ./marking { Verdict }
+import ./marking { Mark, Verdict }
 import ./model { Entry, Listed, Model, forms_file, listed }
 import ./old_check
+import ./wording
 
 // A | comes before a protected ending. Many of the words are one edit apart, and many have a letter
 // of several bytes before or after the |.
@@ -60,9 +61,13 @@ fn read_deck(answers: [Text], list: [Listed] = []) -> Deck {
   deck.read(text, forms.read(forms_file(list)))
 }
 
-fn verdict(cards: Deck, id: Int, keyboard: Keyboard, typed: Str) -> Verdict {
+fn marked(cards: Deck, id: Int, keyboard: Keyboard, typed: Str) -> Mark {
   card = cards.cards.get("{id}") else panic("the card is missing")
-  marking.mark(cards, card.answer, keyboard, old_check.words(typed)).verdict
+  marking.mark(cards, card.answer, keyboard, old_check.words(typed))
+}
+
+fn verdict(cards: Deck, id: Int, keyboard: Keyboard, typed: Str) -> Verdict {
+  marked(cards, id, keyboard, typed).verdict
 }
 
 // Returns the word after each edit that uses a key, one of the language's letters or a stray one.
@@ -366,6 +371,51 @@ test "every single edit of a word that has lost its accents agrees with the mode
     for typed in plain.barer_words(word.text()).flat_map(barer => edits(keyboard, barer)) {
       expect (word, typed, verdict(cards, 0, keyboard, typed))
         == (word, typed, plain.verdict([[word]], [word], [typed]))
+    }
+  }
+}
+
+// A plain letter, the same with an accent, and another. In words of these, a letter that has lost
+// its accent is easily taken for the one beside it.
+table look_alikes(keyboard: Keyboard) -> Str {
+  :qwerty  => "o ố p"
+  :spanish => "i í o"
+  :qwertz  => "s ß e"
+  :azerty  => "e é s"
+  :russian => "а а\u{301} п"
+}
+
+// Returns every run of up to this many of them, starting with the empty one.
+fn runs(keyboard: Keyboard, max_letters: Size) -> List<Text> {
+  var found: List<Text> = [""]
+  for _ in 0..max_letters {
+    found = [""] + found.flat_map(run => look_alikes(keyboard).words().map(last => run + last))
+  }
+
+  found
+}
+
+test "only the exact ending may follow a stem, whichever of its accents are typed" {
+  set_time_limit(120s)
+  keyboard = each(Keyboard.all)
+  plain = Model(keyboard)
+  for stem in runs(keyboard, 3)[1..] {
+    for ending in runs(keyboard, 2)[1..] {
+      cards = read_deck(["{stem}[{ending}]"])
+      for typed_stem in plain.barer_words(stem) + [stem] {
+        for rest in runs(keyboard, 2) {
+          (typed, meant) = (typed_stem + rest, stem + ending)
+          expected = if rest != ending {
+            "wrong: {meant}\n  {typed} for {meant} (wrong ending)\n"
+          } else if typed_stem != stem {
+            "typo: {meant}\n  {typed} for {meant} (an accent)\n"
+          } else {
+            "correct\n"
+          }
+
+          expect wording.feedback(marked(cards, 0, keyboard, typed)) == expected
+        }
+      }
     }
   }
 }

@@ -121,6 +121,17 @@ fn Model.bares_ending(self, word: Entry, typed: Str) -> Bool {
     and not @barer_words(word.stem).any(stem => stem + word.ending == typed)
 }
 
+// Says whether the stem was typed without some accents, and then anything but its ending.
+fn Model.misends_barer_stem(self, word: Entry, typed: Str) -> Bool {
+  not word.ending.is_empty()
+    and @barer_words(word.stem).any(stem => {
+      rest = typed.strip_prefix(stem) else return false
+
+      // A stress mark would be on the stem's last letter.
+      rest != word.ending and not rest.char_list().first_items(1).any(is_stress)
+    })
+}
+
 fn parts(word: Str) -> List<Str> {
   unicode.split_where(word, c => c == '\'').filter(p => p != "")
 }
@@ -201,7 +212,10 @@ pub fn Model.verdict(self, answers: [List<Entry>], deck: [Entry], typed: [Text])
           and not is_real_mistake[at]
           and not @hides_mix_up(typed[at], words[at])
           and not answers.any(other => {
-            other.any(word => word.text() == words[at] and @bares_ending(word, typed[at]))
+            other.any(word => {
+              word.text() == words[at]
+                and (@bares_ending(word, typed[at]) or @misends_barer_stem(word, typed[at]))
+            })
           })
           and not has_other_part(deck, typed[at], [words[at]])
       })
