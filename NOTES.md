@@ -6,7 +6,7 @@
 
 ## Rules that must always hold
 1. If I type an answer that the card allows, I'm marked correct, whatever else is in the deck, and whatever the list of forms says.
-2. If I get a protected ending wrong, it's never let off as a typo.
+2. If I get a protected ending wrong, it's never let off as a typo, whether or not I type the stem's accents.
 3. If I type a different word from my deck, it's never let off as a slip, even where an apostrophe joins it to another.
 4. If my thumb only slipped, I'm not failed.
 5. A word is listed as wrongly learned exactly when the old marks say that I've learned it and the new ones don't.

@@ -34,6 +34,14 @@ pub fn lacks_accents(keyboard: Keyboard, meant: Str, typed: Str) -> Bool {
   true
 }
 
+// Returns the rest of a typed word whose first letters are the stem, with or without its accents.
+pub fn after_stem(keyboard: Keyboard, stem: Str, typed: Str) -> Str? {
+  if typed.strip_prefix(stem) is some(rest) { return rest }
+
+  end = try letter_bounds(typed).get(letter_bounds(stem).size - 1)
+  if lacks_accents(keyboard, stem, typed[..end]) { typed[end..] } else { none }
+}
+
 // Says whether the letter was typed on its own key, and with no accent that it doesn't have.
 fn is_barer_letter(keyboard: Keyboard, meant: Str, typed: Str) -> Bool {
   wanted = unicode.nfd(meant).char_list()

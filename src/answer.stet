@@ -1,7 +1,7 @@
 // What a card accepts as its answer. All of the words here are normalized.
 
 // The bytes after the stem are the word's protected ending. Most words are all stem.
-pub data Word { text: Text, stem_size: Size } where stem_size <= text.size
+pub data Word { text: Text, stem_size: Size } where text.is_boundary(stem_size)
 
 // One position in an answer, which any of these words may fill.
 pub data Slot { words: List<Word> } where words.size > 0

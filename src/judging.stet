@@ -1,5 +1,5 @@
 // Decides whether one step of an alignment is right, a slip or a real mistake.
-import ./accents { lacks_accents }
+import ./accents { after_stem, lacks_accents }
 import ./alignment { Step }
 import ./answer { Word }
 import ./deck { Deck, is_in_deck, is_part_in_deck }
@@ -28,9 +28,16 @@ pub spec fn respects_ending(word: Word, typed: Str) -> Bool {
 }
 
 // It respects the meant word's ending, wherever on the card that's protected.
-spec fn respects_own_ending(card_words: [Word], typed: Str, meant: Str) -> Bool {
+spec fn respects_own_ending(
+  card_words: [Word],
+  keyboard: Keyboard,
+  typed: Str,
+  meant: Str,
+) -> Bool {
   every word in card_words {
-    if word.text == meant { respects_ending(word, typed) }
+    if word.text == meant {
+      respects_ending(word, typed) and not has_other_ending(keyboard, word, typed)
+    }
   }
 }
 
@@ -73,7 +80,7 @@ pub spec fn is_harmless(deck: Deck, card_words: [Word], keyboard: Keyboard, step
     :paired(typed, meant) => {
       typed == meant
         or ((is_one_edit(meant, typed) or lacks_accents(keyboard, meant, typed))
-          and respects_own_ending(card_words, typed, meant)
+          and respects_own_ending(card_words, keyboard, typed, meant)
           and is_excusable(deck, card_words, typed)
           and adds_no_deck_part(deck, typed, [meant]))
     }
@@ -96,7 +103,7 @@ pub spec fn is_at_most_a_slip(
 ) -> Bool {
   typed == meant
     or (is_slip(keyboard, meant, typed, deck.forms.has_word(meant))
-      and respects_own_ending(card_words, typed, meant)
+      and respects_own_ending(card_words, keyboard, typed, meant)
       and not is_mix_up(deck.forms, typed, meant)
       and not (lacks_accents(keyboard, meant, typed) and end_in_two_forms(deck, typed, meant))
       and is_excusable(deck, card_words, typed)
@@ -123,6 +130,12 @@ pub fn judge(deck: Deck, card_words: [Word], keyboard: Keyboard, step: Step) -> 
     :paired(typed, meant) if typed == meant => :right
     :paired(typed, meant) if deck.forms.mix_up(typed, meant) is some(mix_up) => {
       :mistake(:mix_up(Frozen.of(mix_up)))
+    }
+    :paired(typed, meant)
+        if card_words.any(
+          word => word.text == meant and has_other_ending(keyboard, word, typed)
+        ) => {
+      :mistake(:wrong_ending)
     }
     :paired(typed, meant) => match find_slip(keyboard, meant, typed, deck.forms.has_word(meant)) {
       some(_) if card_words.any(word => word.text == meant and changes_ending(word, typed)) => {
@@ -177,6 +190,13 @@ fn changes_ending(word: Word, typed: Str) -> Bool {
     and (typed.bytes.starts_with(word.stem()) or not typed.bytes.ends_with(word.ending()))
 }
 
+// Says whether the stem was typed, with or without its accents, and then anything but its ending.
+fn has_other_ending(keyboard: Keyboard, word: Word, typed: Str) -> Bool {
+  0 < word.stem_size < word.text.size
+    and after_stem(keyboard, word.text[..word.stem_size], typed) is some(rest)
+    and rest.bytes != word.ending()
+}
+
 // Says whether the words end in different forms of one set, after the same number of letters. If
 // the stem has lost accents too, as in "enseno" for enseñó, that's no mix-up, but it's as wrong.
 fn changes_form(deck: Deck, typed: Str, meant: Str) -> Bool {
@@ -195,11 +215,6 @@ fn changes_form(deck: Deck, typed: Str, meant: Str) -> Bool {
 
 // Chooses the most helpful name for a difference that's already known to be a mistake.
 fn name_mistake(deck: Deck, card_words: [Word], typed: Str, meant: Str) -> Mistake {
-  has_only_the_stem = card_words.any(word => {
-    word.text == meant and 0 < word.stem_size < meant.size and typed.bytes.starts_with(word.stem())
-  })
-
-  if has_only_the_stem { return :wrong_ending }
   if card_words.any(word => word.text == typed) { return :wrong_word }
   if source_card(deck, typed, [meant]) is some(card) { :other_word(card) } else { :wrong_word }
 }

@@ -58,6 +58,7 @@ test "a part that was meant is no objection, even in two words run together" {
 
 test "a mistake is named" {
   expect judged("habl[o]", :paired("hablamos", "hablo")) == :mistake(:wrong_ending)
+  expect judged("соба[ка]", :paired("соба\u{301}ки", "собака")) == :mistake(:wrong_ending)
   expect judged("habl[o]", :paired("digo", "hablo")) == :mistake(:wrong_word)
   expect judged("habl[o]", :paired("sino", "hablo")) == :mistake(:other_word("but"))
   expect judged("coche rojo", :paired("rojo", "coche")) == :mistake(:wrong_word)
@@ -117,6 +118,11 @@ test "accents may be left off a stem, but not off its protected ending" {
   expect judged(answer, :paired(each("téléphone", "telephone"), "téléphoné"))
     == :mistake(:wrong_ending)
   expect judged(each("[été]", "ét[é]"), :paired("ete", "été")) == :mistake(:wrong_ending)
+}
+
+test "an accent that's changed on a stem's last letter isn't in the ending" {
+  expect judged("fatigué[e]", :paired("fatiguèe", "fatiguée")) == :slip(:accent)
+  expect judged("ilọ\u{301}[po]", :paired("ilọ\u{300}po", "ilọ\u{301}po")) == :slip(:accent)
 }
 
 test "a word may lose its accents, though another with the same letters has a protected ending" {

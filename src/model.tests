@@ -123,13 +123,12 @@ fn Model.bares_ending(self, word: Entry, typed: Str) -> Bool {
 
 // Says whether the stem was typed without some accents, and then anything but its ending.
 fn Model.misends_barer_stem(self, word: Entry, typed: Str) -> Bool {
-  not word.ending.is_empty()
-    and @barer_words(word.stem).any(stem => {
-      rest = typed.strip_prefix(stem) else return false
+  not word.ending.is_empty() and @barer_words(word.stem).any(stem => {
+    rest = typed.strip_prefix(stem) else return false
 
-      // A stress mark would be on the stem's last letter.
-      rest != word.ending and not rest.char_list().first_items(1).any(is_stress)
-    })
+    // A stress mark would be on the stem's last letter.
+    rest != word.ending and not rest.char_list().first_items(1).any(is_stress)
+  })
 }
 
 fn parts(word: Str) -> List<Str> {
