@@ -706,3 +706,31 @@ test "a stem may lose its accents if the card allows it without the ending" with
       == passed("typo: fatigué\n  fatigue for fatigué (an accent)\n")
   })
 }
+
+// ## Other words with their accents left off
+
+test "a slip is wrong if it's another word or form without its accents" with scenarios {
+  with_tool(() => {
+    write_file("forms", accented_forms)
+    write_file(
+      "deck",
+      """
+        id,prompt,answer
+        live,I live and eat without a phone,vivo y como sin teléfono
+        lived,I lived,viví
+        there,I lived there,viví allí
+        """,
+    )
+    expect run_command("mark --forms forms deck live vivi y comio sin telwfono") == failed("""
+      wrong: vivo y como sin teléfono
+        vivi for vivo (a word from the card "lived")
+        comio for como (wrong form)
+        telwfono for teléfono (a neighboring key)
+
+      """)
+    expect mark_with_forms(["fatiguée"], "fatigue", accented_forms)
+      == failed("wrong: fatiguée\n  fatigue for fatiguée (wrong form)\n")
+    expect mark_with_forms(["perro"], "perri", spanish_forms)
+      == failed("wrong: perro\n  perri for perro (wrong form)\n")
+  })
+}
