@@ -734,3 +734,15 @@ test "a slip is wrong if it's another word or form without its accents" with sce
       == failed("wrong: perro\n  perri for perro (wrong form)\n")
   })
 }
+
+test "the word that only lacks accents is shown, whatever the card's order" with scenarios {
+  with_tool(() => {
+    write_file("deck", "id,prompt,answer\nkey,the key,la {each("clef/clé", "clé/clef")}\n")
+    expect run_command("mark deck key la cle")
+      == passed("typo: la clé\n  cle for clé (an accent)\n")
+
+    write_file("deck", "id,prompt,answer\nhave,you have,(tú) tienes; (vos) tenés\n")
+    expect run_command("mark deck have tenes")
+      == passed("typo: tenés\n  tenes for tenés (an accent)\n")
+  })
+}
