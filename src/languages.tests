@@ -419,3 +419,57 @@ test "only the exact ending may follow a stem, whichever of its accents are type
     }
   }
 }
+
+// Returns each pair of different endings.
+fn ending_pairs(keyboard: Keyboard) -> List<(Text, Text)> {
+  endings = runs(keyboard, 2)
+  endings.flat_map(
+    own => endings.filter(other => other != own).map(other => (copy own, copy other))
+  )
+}
+
+// It's long enough for a slip, and ends in an accent.
+fn long_stem(keyboard: Keyboard) -> Text {
+  letters = runs(keyboard, 1)
+  letters[3].repeat(3) + letters[2]
+}
+
+test "a deck's word or another form agrees with the model, whichever accents it lacks" {
+  set_time_limit(120s)
+  keyboard = each(Keyboard.all)
+  for (own, other) in ending_pairs(keyboard) {
+    for (joiner, sets) in [("", ""), ("", "any: -{own} -{other}"), ("'", "any: {own} {other}")] {
+      stem = long_stem(keyboard) + joiner
+      plain = Model(keyboard, listed(sets))
+      both = entries_in("{stem}{own} {stem}{other}")
+      words = if sets.is_empty() { both[..] } else { both[..1] }
+      cards = read_deck(words.map(word => word.text()), listed(sets))
+      for typed in plain.barer_words(stem + other) {
+        expect "{typed} for {stem}{own}, {sets}: {verdict(cards, 0, keyboard, typed)}"
+          == "{typed} for {stem}{own}, {sets}: {plain.verdict([[words[0]]], words, [typed])}"
+      }
+    }
+  }
+}
+
+test "of a card's two words, the one that only lacks accents is always shown" {
+  set_time_limit(120s)
+  keyboard = each(Keyboard.all)
+  plain = Model(keyboard)
+  for (own, other) in ending_pairs(keyboard) {
+    (meant, near) = (long_stem(keyboard) + own, long_stem(keyboard) + other)
+    as_near = plain.barer_words(near) + [near]
+    for answer in [
+      "{near}/{meant}",
+      "{meant}/{near}",
+      "{near}; {meant}",
+      "({meant}) {near}; {meant}",
+    ] {
+      cards = read_deck([answer])
+      for typed in plain.barer_words(meant).filter(barer => not as_near.has(barer)) {
+        expect wording.feedback(marked(cards, 0, keyboard, typed))
+          == "typo: {meant}\n  {typed} for {meant} (an accent)\n"
+      }
+    }
+  }
+}

@@ -178,6 +178,23 @@ pub proof fn a_typo_has_no_other_form(
   a_typo_does_no_harm(deck, answer, keyboard, typed)
 }
 
+// A deck's word without its accents is let off only as a word whose accents it lacks. So it doesn't
+// pass as a slip in another word, and if it's this card's own, the learner is shown missed accents.
+pub proof fn a_typo_hides_no_accents(
+  deck: Deck,
+  answer: Answer,
+  keyboard: Keyboard,
+  typed: [Text],
+  accented: Text,
+) {
+  require mark(deck, answer, keyboard, typed).verdict == :typo and is_in_deck(deck, accented)
+  claim every note in mark(deck, answer, keyboard, typed).notes {
+    if note.step is :paired(given, meant) and lacks_accents(keyboard, accented, given) {
+      given == meant or lacks_accents(keyboard, meant, given)
+    }
+  }
+}
+
 proof fn harmless_changes_are_excusable(
   deck: Deck,
   words: [Word],

@@ -191,6 +191,20 @@ fn Model.hides_mix_up(self, typed: Str, meant: Str) -> Bool {
   })
 }
 
+// Says whether putting accents back would give a deck's word or a mix-up, but not the meant word.
+fn Model.is_another_word_bare(self, deck: [Entry], typed: Str, meant: Str) -> Bool {
+  var others = deck.map(word => word.text())
+  for wanted in @list {
+    stem = meant.strip_suffix(wanted.form.trim_prefix("-")) else continue
+    for other in @list {
+      word = "{stem}{other.form.trim_prefix("-")}"
+      if mixed_pair([wanted, other], word, meant) is not none { others.push(word) }
+    }
+  }
+
+  not @barer_words(meant).has(typed) and others.any(word => @barer_words(word).has(typed))
+}
+
 // `answers` is all that the card allows, written out, and `deck` is every word of every card.
 pub fn Model.verdict(self, answers: [List<Entry>], deck: [Entry], typed: [Text]) -> Verdict {
   if answers.any(answer => answer.map(word => word.text()) == typed) { return :correct }
@@ -210,6 +224,7 @@ pub fn Model.verdict(self, answers: [List<Entry>], deck: [Entry], typed: [Text])
         @is_slip(answer[at], typed[at])
           and not is_real_mistake[at]
           and not @hides_mix_up(typed[at], words[at])
+          and not @is_another_word_bare(deck, typed[at], words[at])
           and not answers.any(other => {
             other.any(word => {
               word.text() == words[at]
