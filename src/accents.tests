@@ -46,4 +46,22 @@ test "every letter for another, with or without a stress mark, agrees with the m
     expect (meant, letters.filter(typed => lacks_accents(keyboard, meant, typed)))
       == (meant, letters.filter(typed => barer.has(typed)))
   }
+
+  var index = AccentIndex(), fuller = Map<Text, List<Text>>()
+  for meant in letters {
+    index.add(meant)
+    for typed in plain.barer_words(meant) { fuller.get_or_insert(typed, []).push(meant) }
+  }
+
+  for typed in letters {
+    expect (typed, index.restore(keyboard, typed)) == (typed, fuller.get(typed) else [])
+  }
+}
+
+test "an index gives back each word whose accents were left off, in order" {
+  var index = AccentIndex()
+  for word in ["côté", "cote", "", "coté", "côtés", "côte"] { index.add(word) }
+  expect index.restore(:azerty, "cote") == ["côté", "coté", "côte"]
+  expect index.restore(:azerty, "côte") == ["côté"]
+  expect index.restore(:azerty, each("côté", "cotè", "cot", "")).is_empty()
 }

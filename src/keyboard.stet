@@ -14,9 +14,13 @@ pub table Keyboard | rows: Str {
 data Key { row: Int, across: Int }
 
 // Returns the letter whose key is held down to get this one. Most letters are their own.
-pub fn base_letter(letter: Char) -> Char {
+fn base_letter(letter: Char) -> Char {
   // The accent comes off first, since ǣ leaves æ, which is itself held down for.
-  bare = unicode.nfd("{letter}").char_list()[0]
+  plain_letter(unicode.nfd("{letter}").char_list()[0])
+}
+
+// Does the same for a letter that Unicode doesn't take apart.
+pub fn plain_letter(bare: Char) -> Char {
   match bare {
     'ß' => 's'
     'æ' => 'a'
