@@ -14,6 +14,7 @@
 7. If I type one form of a set for another, it's never let off as a typo.
 8. Leaving accents off a word counts as one slip, however many they are and however short it is.
 9. I'm marked correct only if the card allows my answer, so I'm still shown the accents that I missed.
+10. Another form, or another word from my deck, doesn't pass because I left its accents off, unless that's also the meant word with accents left off.
 
 ## Other rules
 - An old mark that isn't saved is worked out by the old check, against the card's first answer written in full, since the old program knew only one answer for each card. Marks in a column with another name, such as `result`, aren't read, so those are worked out again too.

@@ -1,7 +1,9 @@
 // The learner's cards, the words that are on them, and the forms that those words take.
 import csv
+import ./accents { AccentIndex, lacks_accents }
 import ./answer { Answer, is_on_card }
 import ./forms { Forms }
+import ./keyboard { Keyboard }
 import ./notation
 import ./sheet
 import ./spelling { has_part }
@@ -9,7 +11,12 @@ import ./spelling { has_part }
 pub data Card { id: Text, prompt: Text, answer: Answer }
 
 // These give the id of the first card that has each word, and each part of a word.
-type Index { words: Map<Text, Text> = Map(), parts: Map<Text, Text> = Map() }
+type Index {
+  words: Map<Text, Text> = Map(),
+  parts: Map<Text, Text> = Map(),
+  accents: AccentIndex = AccentIndex(),
+}
+  claim every word: Text { @accents.has(word) == @words.has(word) }
   claim every part: Text {
     @parts.has(part) == any word, _ in @words { has_part(word, part) }
   }
@@ -17,7 +24,10 @@ type Index { words: Map<Text, Text> = Map(), parts: Map<Text, Text> = Map() }
 fn Index.add(edit self, word: Str, card: Str) {
   claim every text: Text { @words.has(text) == ((old @words).has(text) or text == word) }
 
-  _ = @words.get_or_insert(word, card)
+  if @words.has(word) { return }
+
+  @words[word] = card
+  @accents.add(word)
   parts = spelling.parts(word)
   for done, part in parts {
     invariant every text: Text {
@@ -52,6 +62,12 @@ pub spec fn is_part_in_deck(deck: Deck, part: Str) -> Bool {
   any word: Text { is_in_deck(deck, word) and has_part(word, part) }
 }
 
+pub spec fn is_bare_deck_word(deck: Deck, keyboard: Keyboard, typed: Str) -> Bool {
+  any word: Text {
+    is_in_deck(deck, word) and lacks_accents(keyboard, word, typed)
+  }
+}
+
 // Returns the id of the first card that has this word anywhere in its answer.
 pub fn Deck.card_with(self, word: Str) -> Str? {
   claim (result is not none) == is_in_deck(self, word)
@@ -64,6 +80,14 @@ pub fn Deck.card_with_part(self, part: Str) -> Str? {
   claim (result is not none) == is_part_in_deck(self, part)
 
   @index.parts.get(part)
+}
+
+// Returns the id of the first card that has a word whose accents the typed one lacks.
+pub fn Deck.card_with_accented(self, keyboard: Keyboard, typed: Str) -> Str? {
+  claim (result is not none) == is_bare_deck_word(self, keyboard, typed)
+
+  words = @index.accents.restore(keyboard, typed)
+  @index.words.get(try words.first())
 }
 
 fn Deck.add(edit self, take card: Card) {

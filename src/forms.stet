@@ -1,19 +1,31 @@
 // The forms that a language's words take, in named sets, and when one was typed for another.
 import csv
 import unicode
+import ./accents { AccentIndex, after_stem, lacks_accents }
+import ./keyboard { Keyboard }
 import ./old_check
 import ./sheet
-import ./spelling { letter_count }
+import ./spelling { letter_bounds, letter_count }
 
 // Gives the sets that each form is in, by their positions. An ending is kept without its hyphen.
 type Members = Map<Text, Set<Size>>
 
 // `names` has the sets in the order that they start in the list.
-pub type Forms { names: List<Text> = [], endings: Members = Map(), words: Members = Map() }
+pub type Forms {
+  names: List<Text> = [],
+  endings: Members = Map(),
+  words: Members = Map(),
+  accents: AccentIndex = AccentIndex(),
+}
+  claim every form: Text {
+    @accents.has(form) == (@endings.has(form) or @words.has(form))
+  }
 
 pub fn Forms.new() -> Forms { Forms {} }
 
 pub fn Forms.has_word(self, word: Str) -> Bool { @words.has(word) }
+
+fn Forms.has(self, form: Str) -> Bool { @endings.has(form) or @words.has(form) }
 
 // The two words have the same stem, and the rest of each is a form of this set.
 pub data Fit { set: Size, stem_size: Size, is_ending: Bool }
@@ -131,6 +143,17 @@ fn Forms.first_fit(self, typed: Str, meant: Str, stem_size: Size, is_ending: Boo
 }
 
 fn Forms.first_set(self, stem: Str, first: Str, second: Str, is_ending: Bool) -> Size? {
+  claim if result is some(set) {
+    can_follow(self, stem, first, set, is_ending) and can_follow(self, stem, second, set, is_ending)
+  }
+
+  claim every set: Size {
+    if can_follow(self, stem, first, set, is_ending)
+        and can_follow(self, stem, second, set, is_ending) {
+      result is some(found) and found <= set
+    }
+  }
+
   members = if is_ending { @endings } else { @words }
   first_sets = try members.get(first)
   second_sets = try members.get(second)
@@ -161,6 +184,44 @@ pub fn Forms.are_two_forms(self, stem: Str, first: Str, second: Str) -> Bool {
     and [true, false].any(is_ending => { @first_set(stem, first, second, is_ending) is not none })
 }
 
+// The typed word is the stem and then another form, either of which may have lost accents.
+spec fn hides_other_form(
+  forms: Forms,
+  keyboard: Keyboard,
+  typed: Str,
+  stem: Str,
+  own: Str,
+) -> Bool {
+  any other: Text {
+    forms.are_two_forms(stem, other, own)
+      and after_stem(keyboard, stem, typed) is some(rest)
+      and (rest == other or lacks_accents(keyboard, other, rest))
+  }
+}
+
+pub spec fn is_bare_mix_up(forms: Forms, keyboard: Keyboard, typed: Str, meant: Str) -> Bool {
+  any end in letter_bounds(meant) {
+    hides_other_form(forms, keyboard, typed, meant[..end], meant[end..])
+  }
+}
+
+// Says whether the typed word is a mix-up of the meant one, once any missing accents are put back.
+pub fn Forms.hides_mix_up(self, keyboard: Keyboard, typed: Str, meant: Str) -> Bool {
+  claim result == is_bare_mix_up(self, keyboard, typed, meant)
+
+  letter_bounds(meant).any(end => @has_other_form(keyboard, typed, meant[..end], meant[end..]))
+}
+
+fn Forms.has_other_form(self, keyboard: Keyboard, typed: Str, stem: Str, own: Str) -> Bool {
+  claim result == hides_other_form(self, keyboard, typed, stem, own)
+
+  if not @has(own) { return false }
+
+  rest = after_stem(keyboard, stem, typed) else return false
+  @are_two_forms(stem, rest, own)
+    or @accents.restore(keyboard, rest).any(other => @are_two_forms(stem, other, own))
+}
+
 // The set's name, and its two forms as they're shown to the learner.
 pub data MixUp { set: Text, wanted: Text, typed: Text }
 
@@ -181,8 +242,11 @@ fn Forms.add(edit self, name: Str, form: Str) -> Bool {
   set = @names.find(name) else @names.size
   if set == @names.size { @names.push(name) }
 
+  text = form.trim_prefix("-")
+  if not @has(text) { @accents.add(text) }
+
   edit members = if form.starts_with("-") { @endings } else { @words }
-  members.get_or_insert(form.trim_prefix("-"), Set()).add(set)
+  members.get_or_insert(text, Set()).add(set)
 }
 
 pub data InvalidForm { line: Size, reason: Text }

@@ -2,8 +2,8 @@
 import ./accents { after_stem, lacks_accents }
 import ./alignment { Step }
 import ./answer { Word }
-import ./deck { Deck, is_in_deck, is_part_in_deck }
-import ./forms { MixUp, is_mix_up }
+import ./deck { Deck, is_bare_deck_word, is_in_deck, is_part_in_deck }
+import ./forms { MixUp, is_bare_mix_up, is_mix_up }
 import ./keyboard { Keyboard }
 import ./slips { Slip, find_slip, is_one_edit, is_slip }
 import ./spelling { has_part, letter_bounds, parts }
@@ -47,6 +47,16 @@ spec fn end_in_two_forms(deck: Deck, typed: Str, meant: Str) -> Bool {
   bounds = letter_bounds(meant)
   any n in 0..min(bounds.size, typed_bounds.size) {
     deck.forms.are_two_forms(meant[..bounds[n]], typed[typed_bounds[n]..], meant[bounds[n]..])
+  }
+}
+
+// It's another word or form with accents left off. If it's also the meant word with accents left
+// off, that counts only if the other form was typed in full.
+spec fn is_another_word_bare(deck: Deck, keyboard: Keyboard, typed: Str, meant: Str) -> Bool {
+  if lacks_accents(keyboard, meant, typed) {
+    end_in_two_forms(deck, typed, meant)
+  } else {
+    is_bare_deck_word(deck, keyboard, typed) or is_bare_mix_up(deck.forms, keyboard, typed, meant)
   }
 }
 
@@ -105,7 +115,7 @@ pub spec fn is_at_most_a_slip(
     or (is_slip(keyboard, meant, typed, deck.forms.has_word(meant))
       and respects_own_ending(card_words, keyboard, typed, meant)
       and not is_mix_up(deck.forms, typed, meant)
-      and not (lacks_accents(keyboard, meant, typed) and end_in_two_forms(deck, typed, meant))
+      and not is_another_word_bare(deck, keyboard, typed, meant)
       and is_excusable(deck, card_words, typed)
       and adds_no_deck_part(deck, typed, [meant]))
 }
@@ -142,9 +152,7 @@ pub fn judge(deck: Deck, card_words: [Word], keyboard: Keyboard, step: Step) -> 
         :mistake(:wrong_ending)
       }
       some(_) if objection(deck, card_words, typed, [meant]) is some(finding) => finding
-      some(_) if lacks_accents(keyboard, meant, typed) and changes_form(deck, typed, meant) => {
-        :mistake(:wrong_form)
-      }
+      some(_) if hidden_mistake(deck, keyboard, typed, meant) is some(mistake) => :mistake(mistake)
       some(slip) => :slip(slip)
       none => :mistake(name_mistake(deck, card_words, typed, meant))
     }
@@ -170,6 +178,19 @@ fn objection(deck: Deck, card_words: [Word], typed: Str, meant: [Str]) -> Findin
   is_barred = deck.forms.has_word(typed)
     or card_words.any(word => deck.forms.best_fit(typed, word.text) is not none)
   if is_barred { :mistake(:wrong_form) } else { none }
+}
+
+// Returns the mistake that a slip would have been, if its accents had been typed.
+fn hidden_mistake(deck: Deck, keyboard: Keyboard, typed: Str, meant: Str) -> Mistake? {
+  claim (result is not none) == is_another_word_bare(deck, keyboard, typed, meant)
+  claim result is none | some(:other_word(_) | :wrong_form)
+
+  if lacks_accents(keyboard, meant, typed) {
+    return if changes_form(deck, typed, meant) { :wrong_form } else { none }
+  }
+
+  if deck.card_with_accented(keyboard, typed) is some(card) { return :other_word(card) }
+  if deck.forms.hides_mix_up(keyboard, typed, meant) { :wrong_form } else { none }
 }
 
 // Returns the first card that has the typed word, or else the first of its parts that wasn't meant.

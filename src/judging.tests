@@ -147,3 +147,26 @@ test "accents may be left off a listed ending, if that gives no other form of it
   sets = each("verb: -a -ó", "now: -o; then: -ó", "verb: -no -ó -", "or: o ó")
   expect judged("enseñó", :paired("enseno", "enseñó"), sets) == :slip(:accent)
 }
+
+test "the first card with a word whose accents a slip lacks is named, even if it's a form too" {
+  answer = "cotes\nside,,côté\ncoast,,côte\nagain,,côté"
+  sets = each("", "any: -es -é")
+  expect judged(answer, :paired("cote", "cotes"), sets) == :mistake(:other_word("side"))
+  expect judged("como comió", :paired("comio", "como")) == :mistake(:other_word("asked"))
+}
+
+test "the meant word may lose its accents, though another word or form would look the same" {
+  expect judged("côte\nside,,côté", :paired("cote", "côte"), "past: -e -é") == :slip(:accent)
+}
+
+test "a word that's wrong anyway keeps its reason, though it's another without its accents" {
+  expect judged("com[o]\nate,,comió", :paired("comio", "como")) == :mistake(:wrong_ending)
+  expect judged("bebo\nate,,comió", :paired("comio", "bebo")) == :mistake(:wrong_word)
+  expect judged("como\nate,,comió", :paired("comio", "como"), "any: comio") == :mistake(:wrong_form)
+}
+
+test "accents aren't put back on a part, an unrelated listed word or two words run together" {
+  expect judged("l'ange\nage,,âge", :paired("l'age", "l'ange")) == :slip(:dropped_letter)
+  expect judged("estas", :paired("esas", "estas"), "those: ésas") == :slip(:dropped_letter)
+  expect judged("por que\nreason,,porqué", :joined("por", "que")) == :missing_space
+}
