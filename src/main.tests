@@ -746,3 +746,17 @@ test "the word that only lacks accents is shown, whatever the card's order" with
       == passed("typo: tenés\n  tenes for tenés (an accent)\n")
   })
 }
+
+// ## Other words' brackets
+
+test "a slip isn't failed for the brackets on a word that can't replace it" with scenarios {
+  with_tool(() => {
+    write_file("deck", "id,prompt,answer\nwheat,the wheat under a moon,[le] blé sous [une] lune\n")
+    expect run_command("mark deck wheat le ble sous une kune") == passed("""
+      typo: le blé sous une lune
+        ble for blé (an accent)
+        kune for lune (a neighboring key)
+
+      """)
+  })
+}
