@@ -293,6 +293,38 @@ test "whole decks of real words agree with the model" (
   expect_model_verdicts(keyboard, [], sketches, pick, typings, look)
 }
 
+// "bonit" is a slip in three of these, and spoils the ending of one. "bonitaa" is a missing space,
+// a slip, and an edit into another ending. So the verdict turns on which words can replace which.
+const rivals = "bonit|o bonita bonite bonita|s a"
+
+test "an ending counts just where its word could stand, whatever the card's shape" (
+  sketch: Sketch,
+) {
+  set_time_limit(120s)
+  words = entries_in(rivals)
+  plain = Model(:qwerty)
+  notation = sketch.map(each => each.notation(words)).join(";")
+  cards = read_deck([notation])
+  answers = Set.of(sketch.flat_map(each => each.answers(words))).keys()
+  in_deck = words.filter(word => answers.any(answer => answer.has(word)))
+
+  var tries = Set<List<Text>>()
+  for answer in answers.first_items(2) + answers.last_items(2) {
+    meant = answer.map(word => word.text())
+    for start in 0..meant.size {
+      for end in start + 1..=meant.size {
+        tries.add(meant[..start] + List.filled(end - start, "bonit") + meant[end..])
+        if end - start <= 2 { tries.add(meant[..start] + ["bonitaa"] + meant[end..]) }
+      }
+    }
+  }
+
+  for typed in tries {
+    expect "{typed} for {notation}: {verdict(cards, 0, :qwerty, typed.join(" "))}"
+      == "{typed} for {notation}: {plain.verdict(answers, in_deck, typed)}"
+  }
+}
+
 // ## With a list of forms
 
 // Many of these are a slip apart, and many of the whole words are short.

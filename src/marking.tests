@@ -191,15 +191,25 @@ fn changes(word: Str) -> List<Change> {
   all
 }
 
-// Says whether the word is in the deck, or any edit that gives it touches a protected ending.
-fn is_real_mistake(answers: [List<Sample>], other: Sample, typed: Str) -> Bool {
-  typed == other.text() or Sample.all.any(sample => {
+// The typed word stands for meant[start..end]. Says whether any edit that gives it touches the
+// protected ending of one of those, or of a word that the card allows in their place.
+fn spoils_an_ending(
+  answers: [List<Sample>],
+  meant: [Text],
+  start: Int,
+  end: Int,
+  typed: Str,
+) -> Bool {
+  Sample.all.any(sample => {
+    instead = meant[..start] + [sample.text()] + meant[end..]
     answers.any(words => words.has(sample))
-      and (sample.text() == typed
-        or (not sample.ending.is_empty() and changes(sample.text()).any(change => {
-          change.typed == typed
-            and (change.end > sample.stem.size or change.start == sample.stem.size)
-        })))
+      and (meant[start..end].has(sample.text())
+        or answers.any(words => words.map(word => word.text()) == instead))
+      and not sample.ending.is_empty()
+      and changes(sample.text()).any(change => {
+        change.typed == typed
+          and (change.end > sample.stem.size or change.start == sample.stem.size)
+      })
   })
 }
 
@@ -207,13 +217,16 @@ fn model_verdict(answers: [List<Sample>], other: Sample, typed: [Text]) -> Verdi
   texts = answers.map(samples => samples.map(sample => sample.text()))
   if texts.any(words => words == typed) { return :correct }
 
-  is_real = typed.map(word => is_real_mistake(answers, other, word))
+  is_real = typed.map(word => word == other.text() or texts.any(words => words.has(word)))
   for words in texts {
     if words.size == typed.size {
       var unexplained = 0
       for at, word in words {
         is_slip = changes(word).any(change => change.is_slip and change.typed == typed[at])
-        if typed[at] != word and (is_real[at] or not is_slip) { unexplained += 1 }
+        if typed[at] == word { continue }
+        if is_real[at] or not is_slip or spoils_an_ending(answers, words, at, at + 1, typed[at]) {
+          unexplained += 1
+        }
       }
 
       if unexplained == 0 { return :typo }
@@ -221,7 +234,8 @@ fn model_verdict(answers: [List<Sample>], other: Sample, typed: [Text]) -> Verdi
 
     for at in 1..words.size {
       joined = words[..at - 1] + [words[at - 1] + words[at]] + words[at + 1..]
-      if joined == typed and not is_real[at - 1] { return :typo }
+      if joined != typed or is_real[at - 1] { continue }
+      if not spoils_an_ending(answers, words, at - 1, at + 1, typed[at - 1]) { return :typo }
     }
   }
 

@@ -115,6 +115,17 @@ fn spoils_ending(meant: Entry, typed: Str) -> Bool {
       .any(change => change.end > bracket or change.start == bracket)
 }
 
+// The typed word stands for meant[start..end]. Their endings count, and so do those of the words
+// that the card allows in their place.
+fn spoils_ending_in_place(answers: [List<Entry>], meant: [Text], start: Int, end: Int, typed: Str) -> Bool {
+  Set.of(answers.flat_map(answer => copy answer)).any(word => {
+    instead = meant[..start] + [word.text()] + meant[end..]
+    spoils_ending(word, typed)
+      and (meant[start..end].has(word.text())
+        or answers.any(answer => answer.map(each => each.text()) == instead))
+  })
+}
+
 // Says whether accents were left off the word, and not just off its stem.
 fn Model.bares_ending(self, word: Entry, typed: Str) -> Bool {
   @barer_words(word.text()).has(typed)
@@ -211,7 +222,6 @@ pub fn Model.verdict(self, answers: [List<Entry>], deck: [Entry], typed: [Text])
 
   is_real_mistake = typed.map(text => {
     deck.any(word => word.text() == text)
-      or answers.any(answer => answer.any(word => spoils_ending(word, text)))
       or answers.any(answer => answer.any(word => mixed_pair(@list, text, word.text()) is not none))
       or @lists_word(text)
   })
@@ -223,6 +233,7 @@ pub fn Model.verdict(self, answers: [List<Entry>], deck: [Entry], typed: [Text])
       are_slips = differing.all(at => {
         @is_slip(answer[at], typed[at])
           and not is_real_mistake[at]
+          and not spoils_ending_in_place(answers, words, at, at + 1, typed[at])
           and not @hides_mix_up(typed[at], words[at])
           and not @is_another_word_bare(deck, typed[at], words[at])
           and not answers.any(other => {
@@ -240,6 +251,7 @@ pub fn Model.verdict(self, answers: [List<Entry>], deck: [Entry], typed: [Text])
     for at in 1..words.size {
       joined = words[..at - 1] + [words[at - 1] + words[at]] + words[at + 1..]
       if joined != typed or is_real_mistake[at - 1] { continue }
+      if spoils_ending_in_place(answers, words, at - 1, at + 1, typed[at - 1]) { continue }
       if not has_other_part(deck, typed[at - 1], words[at - 1..at + 1]) { return :typo }
     }
   }
