@@ -54,7 +54,7 @@ pub spec fn spells_out(groups: [Group], typed: [Text]) -> Bool {
     or (start >= 0 and fills(last.slots, typed[start..]) and spells_out(earlier, typed[..start]))
 }
 
-spec fn fills(slots: [Slot], typed: [Text]) -> Bool {
+pub spec fn fills(slots: [Slot], typed: [Text]) -> Bool {
   typed.size == slots.size and every i in 0..slots.size {
     any word in slots[i].words { word.text == typed[i] }
   }
@@ -67,7 +67,7 @@ pub fn Answer.allows(self, typed: [Text]) -> Bool {
 }
 
 // This doesn't try each combination of optional words, since there may be very many.
-fn Phrase.allows(self, typed: [Text]) -> Bool {
+pub fn Phrase.allows(self, typed: [Text]) -> Bool {
   claim result == spells_out(@groups, typed)
 
   // reached[n] says whether the groups so far can spell out the first n typed words.

@@ -117,7 +117,13 @@ fn spoils_ending(meant: Entry, typed: Str) -> Bool {
 
 // The typed word stands for meant[start..end]. Their endings count, and so do those of the words
 // that the card allows in their place.
-fn spoils_ending_in_place(answers: [List<Entry>], meant: [Text], start: Int, end: Int, typed: Str) -> Bool {
+fn spoils_ending_in_place(
+  answers: [List<Entry>],
+  meant: [Text],
+  start: Int,
+  end: Int,
+  typed: Str,
+) -> Bool {
   Set.of(answers.flat_map(answer => copy answer)).any(word => {
     instead = meant[..start] + [word.text()] + meant[end..]
     spoils_ending(word, typed)
