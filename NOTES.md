@@ -15,6 +15,7 @@
 8. Leaving accents off a word counts as one slip, however many they are and however short it is.
 9. I'm marked correct only if the card allows my answer, so I'm still shown the accents that I missed.
 10. Another form, or another word from my deck, doesn't pass because I left its accents off, unless that's also the meant word with accents left off.
+11. Brackets on one word never fail a slip in a word that it can't replace.
 
 ## Other rules
 - An old mark that isn't saved is worked out by the old check, against the card's first answer written in full, since the old program knew only one answer for each card. Marks in a column with another name, such as `result`, aren't read, so those are worked out again too.
@@ -27,7 +28,9 @@
 - A word from the deck is any word of any answer, so with "pero" in the deck, "el pero" is wrong for "el perro".
 - A slip that could be on either side of an ending's bracket counts as in the ending, so "comio" and "commo" are both wrong for `com[o]`. So is a stress mark that's added right at the bracket.
 - An ending that's protected in one place on a card is protected wherever that word is on the card.
-- A mistyped word that's a single edit into the protected ending of any word on the card is wrong, so "bonit" is wrong for `bonit[o]/bonita`. Beyond that, only the ending of the word that it stands for counts, so "prefere" is a typo for `préfère` even if the card has `préfér[é]` too.
+- Another word's ending counts only against a word that's a single edit into it, so "prefere" is a typo for `préfère/préfér[é]`.
+- For two words run together, that other word has to replace both. So "hablara" is wrong for `hablar a; hablar[á]`, but a typo for `hablar/hablar[á] a`.
+- If slips could be meant for several answers, one that nothing bars is enough. So "gat bonit" is a typo for `gato/gata bonita; gato bonit[o]`, and is shown against `gata bonita`.
 - The reason `a word from the card "…"` names the first card that has the whole typed word, or else the first that has its first part that wasn't meant. It can be given for a word that was nowhere near a slip, too.
 - A prompt's words aren't words in the deck, so "problem" is a typo for `problema` even if that's the prompt.
 - Digits, and letters that the chosen keyboard doesn't have, are never slips.

@@ -17,6 +17,15 @@ pub fn Step.typed_words(self) -> List<Text> {
   }
 }
 
+// Returns what was typed for the meant words, unless it's just what was meant.
+pub fn Step.mistyped_word(self) -> Text? {
+  match self {
+    :paired(typed, meant) if typed != meant => typed
+    :joined(first, second) => first + second
+    :paired(_, _) | :missing(_) | :extra(_) => none
+  }
+}
+
 pub fn Step.meant_words(self) -> List<Text> {
   match self {
     :paired(_, meant) | :missing(meant) => [meant]

@@ -41,6 +41,14 @@ spec fn respects_own_ending(
   }
 }
 
+// The typed word is a single edit into this word's ending, wherever on the card that's protected.
+pub spec fn spoils(card_words: [Word], typed: Str, text: Str) -> Bool {
+  opaque
+  typed.size <= Size.max_items() and any word in card_words {
+    word.text == text and is_one_edit(word.text, typed) and not respects_ending(word, typed)
+  }
+}
+
 // After the same number of letters, the words go on with two forms of one set.
 spec fn end_in_two_forms(deck: Deck, typed: Str, meant: Str) -> Bool {
   typed_bounds = letter_bounds(typed)
@@ -65,15 +73,11 @@ pub spec fn is_another_form(deck: Deck, card_words: [Word], typed: Str) -> Bool 
   deck.forms.has_word(typed) or any word in card_words { is_mix_up(deck.forms, typed, word.text) }
 }
 
-// What has to be true of a mistyped word before it's let off. It has to respect the ending of each
-// word on the card that it's one edit from, and not just the one that it was lined up with.
+// What has to be true of a mistyped word before it's let off, whatever it was lined up with.
 pub spec fn is_excusable(deck: Deck, card_words: [Word], typed: Str) -> Bool {
   typed.size <= Size.max_items()
     and not is_in_deck(deck, typed)
     and not is_another_form(deck, card_words, typed)
-    and every word in card_words {
-      if is_one_edit(word.text, typed) { respects_ending(word, typed) }
-    }
 }
 
 // No word of the deck has come in as a part of the typed one, unless it was meant.
@@ -97,6 +101,8 @@ pub spec fn is_harmless(deck: Deck, card_words: [Word], keyboard: Keyboard, step
     :joined(first, second) => {
       is_excusable(deck, card_words, first + second)
         and adds_no_deck_part(deck, first + second, [first, second])
+        and not spoils(card_words, first + second, first)
+        and not spoils(card_words, first + second, second)
     }
     :missing(_) | :extra(_) => false
   }
@@ -111,6 +117,7 @@ pub spec fn is_at_most_a_slip(
   typed: Str,
   meant: Str,
 ) -> Bool {
+  opaque
   typed == meant
     or (is_slip(keyboard, meant, typed, deck.forms.has_word(meant))
       and respects_own_ending(card_words, keyboard, typed, meant)
@@ -120,12 +127,23 @@ pub spec fn is_at_most_a_slip(
       and adds_no_deck_part(deck, typed, [meant]))
 }
 
-// `card_words` is every word of the card that's being answered.
-pub fn judge(deck: Deck, card_words: [Word], keyboard: Keyboard, step: Step) -> Finding {
+// `card_words` is every word of the card that's being answered. The step `spoils_rival` if it
+// spoils the ending of another word, which the card allows in its place.
+pub fn judge(
+  deck: Deck,
+  card_words: [Word],
+  keyboard: Keyboard,
+  step: Step,
+  spoils_rival: Bool,
+) -> Finding {
   claim if result is not :mistake(_) { is_harmless(deck, card_words, keyboard, step) }
   claim if step is :paired(typed, meant) {
-    (result is not :mistake(_)) == is_at_most_a_slip(deck, card_words, keyboard, typed, meant)
+    (result is not :mistake(_))
+      == (is_at_most_a_slip(deck, card_words, keyboard, typed, meant)
+        and (typed == meant or not spoils_rival))
   }
+
+  claim if step is :joined(_, _) and spoils_rival { result is :mistake(_) }
 
   // Accents left off never pass unmentioned, or as another kind of slip.
   claim if step is :paired(typed, meant) and lacks_accents(keyboard, meant, typed) {
@@ -148,6 +166,7 @@ pub fn judge(deck: Deck, card_words: [Word], keyboard: Keyboard, step: Step) -> 
       :mistake(:wrong_ending)
     }
     :paired(typed, meant) => match find_slip(keyboard, meant, typed, deck.forms.has_word(meant)) {
+      some(_) if spoils_rival => :mistake(:wrong_ending)
       some(_) if card_words.any(word => word.text == meant and changes_ending(word, typed)) => {
         :mistake(:wrong_ending)
       }
@@ -157,6 +176,11 @@ pub fn judge(deck: Deck, card_words: [Word], keyboard: Keyboard, step: Step) -> 
       none => :mistake(name_mistake(deck, card_words, typed, meant))
     }
     :joined(first, second) => {
+      spoiled = spoiled_words(card_words, first + second)
+      if spoils_rival or spoiled.has(first) or spoiled.has(second) {
+        return :mistake(:wrong_ending)
+      }
+
       objection(deck, card_words, first + second, [first, second]) else :missing_space
     }
     :missing(_) => :mistake(:missing_word)
@@ -168,10 +192,6 @@ pub fn judge(deck: Deck, card_words: [Word], keyboard: Keyboard, step: Step) -> 
 fn objection(deck: Deck, card_words: [Word], typed: Str, meant: [Str]) -> Finding? {
   claim (result is none)
     == (is_excusable(deck, card_words, typed) and adds_no_deck_part(deck, typed, meant))
-
-  if card_words.any(word => changes_ending(word, typed) and is_one_edit(word.text, typed)) {
-    return :mistake(:wrong_ending)
-  }
 
   if source_card(deck, typed, meant) is some(card) { return :mistake(:other_word(card)) }
 
@@ -204,6 +224,13 @@ fn source_card(deck: Deck, typed: Str, meant: [Str]) -> Text? {
   }
 
   none
+}
+
+pub fn spoiled_words(card_words: [Word], typed: Str) -> List<Text> {
+  claim every text: Text { result.has(text) == spoils(card_words, typed, text) }
+
+  spoiled = card_words.filter(word => changes_ending(word, typed) and is_one_edit(word.text, typed))
+  Set.of(spoiled.map(word => copy word.text)).keys()
 }
 
 fn changes_ending(word: Word, typed: Str) -> Bool {

@@ -6,7 +6,7 @@ fn judged(answer: Str, step: Step, sets: Str = "") -> Finding {
   list = forms.read(forms_file(listed(sets)))
   cards = deck.read("id,prompt,answer\nbut,,pero; sino\nasked,,{answer}\n", list)
   card = cards.cards.get("asked") else panic("the card is missing")
-  judge(cards, card.answer.words(), :qwerty, step)
+  judge(cards, card.answer.words(), :qwerty, step, spoils_rival: false)
 }
 
 test "a slip in the stem is let off" {
@@ -28,7 +28,6 @@ test "a difference that could be on either side of the bracket counts as in the 
 
 test "an ending that's protected once is protected all over the card" {
   expect judged("habl[o]; yo hablo", :paired("hablp", "hablo")) == :mistake(:wrong_ending)
-  expect judged("bonit[o]/bonita", :paired("bonit", "bonita")) == :mistake(:wrong_ending)
 }
 
 test "a word that's all ending allows no slip" {

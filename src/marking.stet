@@ -6,6 +6,10 @@ import ./deck { Deck, is_in_deck, is_part_in_deck }
 import ./forms { are_forms_of, two_forms_are_a_mix_up }
 import ./judging { Finding, is_at_most_a_slip, is_excusable, is_harmless, judge }
 import ./keyboard { Keyboard }
+import ./rivals {
+  are_at_most_slips, barred_words, has_only_slips, line_up_without_rivals, spoils_rival,
+  steps_spare_rivals,
+}
 import ./slips { is_one_edit }
 import ./spelling { has_part }
 
@@ -17,18 +21,6 @@ pub data Note { step: Step, finding: Finding }
 
 // The notes go through the closest allowed answer, word by word. A correct answer needs none.
 pub data Mark { verdict: Verdict, notes: List<Note> }
-
-spec fn has_only_slips(
-  deck: Deck,
-  answer: Answer,
-  keyboard: Keyboard,
-  typed: [Text],
-  meant: [Text],
-) -> Bool {
-  is_allowed(answer, meant) and meant.size == typed.size and every i in 0..typed.size {
-    is_at_most_a_slip(deck, answer.words(), keyboard, typed[i], meant[i])
-  }
-}
 
 pub fn mark(deck: Deck, answer: Answer, keyboard: Keyboard, typed: [Text]) -> Mark {
   // Everything that the card allows is correct, and nothing else is.
@@ -50,6 +42,11 @@ pub fn mark(deck: Deck, answer: Answer, keyboard: Keyboard, typed: [Text]) -> Ma
     }
   }
 
+  // Nor does it spoil the ending of any word that could stand in its place.
+  claim if result.verdict == :typo {
+    steps_spare_rivals(answer, result.notes.map(note => note.step))
+  }
+
   // A missing space is let off only if it's the answer's one fault.
   claim is_join_alone(result.notes.map(note => note.step))
 
@@ -60,22 +57,53 @@ pub fn mark(deck: Deck, answer: Answer, keyboard: Keyboard, typed: [Text]) -> Ma
 
   if answer.allows(typed) { return Mark { verdict: :correct, notes: [] } }
 
-  words = answer.words()
-  closest = alignment.closest(
-    answer,
-    typed,
-    step => cost(keyboard, step, judge(deck, words, keyboard, step)),
-    (word, meant) => rank(deck, word, meant),
-  )
+  closest = line_up(deck, answer, keyboard, typed, barred: [])
   closest_mark = mark_steps(deck, answer, keyboard, typed, closest)
   if closest_mark.verdict == :typo { return closest_mark }
+
+  // Rivals that rule out the closest answer may not fit into another that's just as close.
+  barred = barred_words(answer, closest)
+  if not barred.is_empty()
+      and line_up_without_rivals(deck, answer, keyboard, typed) is some(steps) {
+    return mark_steps(deck, answer, keyboard, typed, steps)
+  }
 
   for steps in alignment.with_space_restored(answer, typed) {
     respaced = mark_steps(deck, answer, keyboard, typed, steps)
     if respaced.verdict == :typo { return respaced }
   }
 
-  closest_mark
+  if barred.is_empty() { return closest_mark }
+
+  // Those words were lined up as slips, so another answer may explain them better.
+  mark_steps(deck, answer, keyboard, typed, line_up(deck, answer, keyboard, typed, barred))
+}
+
+// This judges a word at a time, so it can't see rivals. The `barred` words are taken to spoil one.
+fn line_up(
+  deck: Deck,
+  answer: Answer,
+  keyboard: Keyboard,
+  typed: [Text],
+  barred: [Text],
+) -> List<Step> {
+  claim every step in result { step is not :joined(_, _) }
+  claim every meant: List<Text> {
+    if barred.is_empty() and has_only_slips(deck, answer, keyboard, typed, meant) {
+      are_at_most_slips(deck, answer, keyboard, result)
+    }
+  }
+
+  words = answer.words()
+  alignment.closest(
+    answer,
+    typed,
+    step => {
+      is_barred = step is :paired(word, _) and barred.has(word)
+      cost(keyboard, step, judge(deck, words, keyboard, step, is_barred))
+    },
+    (word, meant) => rank(deck, word, meant),
+  )
 }
 
 // The weights of mistakes only choose which explanation a wrong answer gets. A mix-up is just
@@ -110,8 +138,32 @@ fn mark_steps(
   typed: [Text],
   steps: [Step],
 ) -> Mark {
+  claim result.verdict != :correct and result.notes.map(note => note.step) == steps
+  claim result.notes.flat_map(note => note.step.typed_words()) == typed
+  claim is_allowed(answer, result.notes.flat_map(note => note.step.meant_words()))
+  claim if result.verdict == :typo { steps_spare_rivals(answer, steps) }
+  claim if result.verdict == :typo {
+    every note in result.notes {
+      is_harmless(deck, answer.words(), keyboard, note.step)
+        and if note.step is :paired(word, meant) {
+          is_at_most_a_slip(deck, answer.words(), keyboard, word, meant)
+        }
+    }
+  }
+
+  claim if are_at_most_slips(deck, answer, keyboard, steps) and steps_spare_rivals(answer, steps) {
+    result.verdict == :typo
+  }
+
   words = answer.words()
-  notes = steps.map(step => Note { step, finding: judge(deck, words, keyboard, step) })
+  notes = List.filled_by(steps.size, at => {
+    step = steps[at]
+    Note {
+      step,
+      finding: judge(deck, words, keyboard, step, spoils_rival(answer, words, steps, at)),
+    }
+  })
+
   is_alignment = notes.flat_map(note => note.step.typed_words()) == typed
     and answer.allows(notes.flat_map(note => note.step.meant_words()))
   if not is_alignment {
@@ -131,7 +183,7 @@ pub proof fn a_typo_does_no_harm(deck: Deck, answer: Answer, keyboard: Keyboard,
   // It isn't the answer to any card.
   claim every _, card in deck.cards { not is_allowed(card.answer, typed) }
 
-  // It has no word that's from another card, another form, or one edit into a protected ending.
+  // It has no word that's from another card, or is another form.
   claim every word in typed {
     is_on_card(answer, word) or is_excusable(deck, answer.words(), word)
   }

@@ -1,6 +1,7 @@
 import ./forms
 import ./model { forms_file, listed }
 import ./old_check
+import ./wording
 
 // Marks an answer to the first card of a deck with these answers.
 fn marked(answers: [Str], typed: Str, sets: Str = "") -> Mark {
@@ -90,6 +91,39 @@ test "one near miss is closer than two mix-ups" {
 test "a wrong word is lined up with one whose accents it lacks" {
   expect marked([each("bord/côté", "bord; côté"), "cote"], "cote").notes
     == [Note { step: :paired("cote", "côté"), finding: :mistake(:other_word("1")) }]
+}
+
+fn remarks(answer: Str, typed: Str) -> Text { wording.remarks(marked([answer], typed)).join("; ") }
+
+test "another word's ending counts if the card allows that word in the mistyped one's place" {
+  expect remarks("bonit[o]/bonita", "bonit") == "bonit for bonito (wrong ending)"
+  answer = each(
+    "es bonita/bonit[o]",
+    "es bonita; es bonit[o]",
+    "es (bonita) (bonit[o])",
+    "es bonita/bonito; bonit[o]",
+  )
+  expect remarks(answer, "es bonit") == "bonit for bonita (wrong ending)"
+}
+
+test "it doesn't if the rest of the meant answer would have to change too" {
+  answer = each("el bonit[o]; la bonita", "el bonit[o]; el/la bonita", "(la) bonita; bonit[o]")
+  expect remarks(answer, "la bonit") == "bonit for bonita (a dropped letter)"
+}
+
+test "slips pass if any answer that they could be meant for has no room for the other word" {
+  expect remarks("gato/gata bonita; gato bonit[o]", "gat bonit")
+    == "gat for gata (a dropped letter); bonit for bonita (a dropped letter)"
+}
+
+test "words run together keep their own endings, and that of a word that could replace both" {
+  expect verdict([each("habl[ar] a", "hablar a; habl[ar]", "hablar a; hablar[á]")], "hablara")
+    == :wrong
+  expect verdict([each("hablar/hablar[á] a", "hablar a; él hablar[á]")], "hablara") == :typo
+}
+
+test "a wrong answer's slips aren't blamed on other words' brackets either" {
+  expect remarks("lune [une]", "kune") == "kune for lune (a neighboring key); une (left out)"
 }
 
 // ## A plain model

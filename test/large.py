@@ -56,3 +56,13 @@ assert "Forms mixed up: none\n" in run("remark", "--forms", "forms.csv", "deck.c
 write("accents.csv", ["id,prompt,answer", "word,," + "é" * 100_000, "letter,,x" + "\u0301\u0323" * 5_000])
 assert run("mark", "accents.csv", "word", "e" * 100_000).count("(an accent)") == 1
 assert run("mark", "accents.csv", "letter", "x" + "\u0301" * 5_000).count("(an accent)") == 1
+
+# Slips that could be meant for 2 ** 200 answers, all or half of which have room for bonit[o].
+cats = " gato/gata" * 199
+write("rivals.csv", [
+    "id,prompt,answer",
+    f"all,,gato/gata bonita{cats}; gato/gata bonit[o]{cats}",
+    f"half,,gato/gata bonita{cats}; gato bonit[o]{cats}",
+])
+assert run("mark", "rivals.csv", "all", "gat bonit" + " gat" * 199, exit_code=1).count("(wrong ending)") == 1
+assert run("mark", "rivals.csv", "half", "gat bonit" + " gat" * 199).startswith("typo: gata bonita gato")
