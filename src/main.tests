@@ -760,3 +760,58 @@ test "a slip isn't failed for the brackets on a word that can't replace it" with
       """)
   })
 }
+
+// ## Blank rows and ignored columns
+
+test "blank rows and ignored columns don't stop a report" with scenarios {
+  with_tool(() => {
+    write_file("forms", ",\n{accented_forms} , ,\n")
+    write_file(
+      "deck",
+      ",,\nid,prompt,answer,note,note\ntired,tired,fatiguée,a,b\n \npretty,pretty,bonit[o]/bonita,,\n,\n",
+    )
+    write_file(
+      "attempts",
+      " \n" + """
+        date,card,typed
+        2026-11-02,tired,fatiguée
+        ,,,
+        2026-11-03,tired,fatiguee
+        2026-11-04,tired,fatigue
+        2026-11-05,pretty,bonit
+
+        """,
+    )
+    expect run_command("remark --forms forms deck attempts") == passed("""
+      Attempts marked again: 4
+                       correct  typo  wrong
+        passed before        1     1      2
+        failed before        0     0      0
+      Old marks: 0 saved, 4 worked out again
+
+      Failed before, but pass now: none
+
+      Passed before, but wrong: 2
+        date        card    typed    why
+        2026-11-04  tired   fatigue  fatigue for fatiguée (wrong form)
+        2026-11-05  pretty  bonit    bonit for bonito (wrong ending)
+
+      Forms mixed up: none
+
+      Learned after all: none
+
+      Wrongly counted as learned: 1
+        card   prompt  answer    you typed
+        tired  tired   fatiguée  fatigue
+
+      """)
+  })
+}
+
+test "a row with too many cells is refused, by a line that counts the blank ones" with scenarios {
+  with_tool(() => {
+    write_file("deck", ",,\nid,prompt,answer\n \ndog,dog,perro\ncat,cat,gato,extra\n")
+    expect run_command("mark deck dog perro")
+      == refused("deck: a row has a different number of cells than the header, on line 5")
+  })
+}
