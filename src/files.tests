@@ -1,10 +1,11 @@
-// These tests give both readers the same rows, in the many ways that a file can lay them out.
+// These tests give the readers the same rows, in the many ways that a file can lay them out.
 import csv
 import ./deck
+import ./forms
 import ./history
 
-// One file can be both a deck and some attempts, since each reader ignores the other's columns.
-type Column = id | prompt | answer | date | card | typed | mark | notes
+// One file can be a deck, attempts and forms, since each reader ignores the others' columns.
+type Column = id | prompt | answer | date | card | typed | mark | set | form | notes
 
 fn Column.cell(self, row: Int) -> Text {
   match self {
@@ -78,4 +79,79 @@ test "two columns that could both be the marks are refused, but ignored ones may
   }
 
   expect history.read("date,card,typed,notes,Notes").is_empty()
+}
+
+// ## Untidy files
+
+table Kind | columns: Str {
+  deck     | "id prompt answer"
+  attempts | "date card typed mark"
+  forms    | "set form"
+}
+
+// Returns the numbers of the rows that were read.
+fn Kind.read(self, text: Str) -> List<Int> {
+  numbers = List.filled_by(text.lines().size, at => Int(at))
+  match self {
+    :deck => {
+      cards = deck.read(text).cards
+      numbers.filter(at => cards.has("id{at}"))
+    }
+    :attempts => {
+      attempts = history.read(text)
+      numbers.filter(at => attempts.any(each => each.card == "card{at}"))
+    }
+    :forms => {
+      list = forms.read(text)
+      numbers.filter(at => list.has_word("form{at}"))
+    }
+  }
+}
+
+table Filler | text: Str {
+  space      | " "
+  comma      | ","
+}
+
+fn blank_row(fillers: [Filler]) -> Text { fillers.map(filler => filler.text).join("") }
+
+type UntidyRow = whole | blank(List<Filler>) | short | long
+type UntidyRows = List<UntidyRow> where it.size <= 4
+type Repeats = List<Column> where it.size <= 2
+
+test "only a repeated column that's read, or a filled row of the wrong size, is refused" (
+  kind: Kind,
+  above: List<List<Filler>>,
+  repeats: Repeats,
+  case: Case,
+  rows: UntidyRows,
+  is_from_spreadsheet: Bool,
+) {
+  columns = repeats + Column.all
+  var lines = above.map(fillers => blank_row(fillers)), whole = List<Int>()
+  var faults = List<csv.ParseError>()
+  headings = repeats.map(each => each.heading(case)) + Column.all.map(each => each.heading(:lower))
+  lines.push(headings.join(","))
+  if repeats.any(column => kind.columns.words().has(column.name)) {
+    faults.push(csv.ParseError { line: lines.size, kind: :duplicate_column })
+  }
+
+  for at, row in rows {
+    cells = columns.map(column => column.cell(at))
+    lines.push(match row {
+      :whole => cells.join(",")
+      :blank(fillers) => blank_row(fillers)
+      :short => cells[..cells.size - 1].join(",")
+      :long => cells.join(",") + ","
+    })
+
+    if row is :whole { whole.push(at) }
+    if row is :short | :long {
+      faults.push(csv.ParseError { line: lines.size, kind: :wrong_cell_count })
+    }
+  }
+
+  text = if is_from_spreadsheet { "\u{feff}{lines.join("\r\n")}\r\n" } else { lines.join("\n") }
+  outcome = ("{kind.read(text)}") catch csv.ParseError(fault) { "{fault}" }
+  expect outcome == if faults.first() is some(fault) { "{fault}" } else { "{whole}" }
 }
