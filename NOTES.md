@@ -53,8 +53,8 @@
 - Between whole answers that are otherwise as close, the one with a mix-up is shown.
 - Two words that are run together, and barred by the list, are explained as one wrong word and one that's left out.
 - Mix-ups happen in the order of their attempts, and from left to right in each.
-- Column names may have capitals, but a file with both `mark` and `Mark` is refused. Other columns are ignored.
-- Blank rows are skipped, even with commas in them. A file that lacks a column is refused, even if it has no rows.
+- Column names may have capitals, but a file with both `mark` and `Mark` is refused. Other columns are ignored, and may share a name.
+- A row is blank if all of its cells are, so one with tabs or empty quotes is skipped too. A file that lacks a column is refused, even if it has no rows.
 - Attempts go by date, and those on one day by their order in the file.
 - An attempt at a card that isn't in the deck is listed as left out, and counts for nothing.
 - Any other bad row, or a repeated card id, stops the command with the file and line, and no report is printed.

@@ -155,3 +155,13 @@ test "only a repeated column that's read, or a filled row of the wrong size, is 
   outcome = ("{kind.read(text)}") catch csv.ParseError(fault) { "{fault}" }
   expect outcome == if faults.first() is some(fault) { "{fault}" } else { "{whole}" }
 }
+
+test "a quoted cell keeps its blank lines, and they count in a later row's line" {
+  text = ",\ndate,card,typed\n2026-11-02,a,\"x\n,\n \n\"\"y\"\n \n"
+  expect history.read(text).map(each => each.typed[..]) == ["x\n,\n \n\"y"]
+  expect history.read("{text}soon,a,b") fails csv.RecordError { column: "date", line: 8, .. }
+}
+
+test "a row isn't blank if only an ignored column is filled" {
+  expect deck.read("id,prompt,answer,note\n,,,later") fails deck.InvalidCard { line: 2, .. }
+}
