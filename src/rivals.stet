@@ -1,6 +1,5 @@
 // Decides when another word's protected ending counts against a mistyped word. It has to be a
-// rival: a word that the card allows in that one's place, with the rest of the meant answer as it
-// is.
+// rival: a word that the card allows in that one's place, if the other meant words are kept.
 import ./alignment { Step }
 import ./answer { Answer, Word, allowed_words_are_on_card, is_allowed }
 import ./deck { Deck }
