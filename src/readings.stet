@@ -66,7 +66,6 @@ fn search(
 
   choices = guesses[progress.left - 1].words
   for tried, word in choices {
-    invariant every each in dead_ends { is_dead_end(answer, guesses, each) }
     invariant every words: [Text] {
       every last in choices[..tried] { not completes(answer, guesses, progress, words + [last]) }
     }
@@ -112,14 +111,6 @@ fn choose(answer: Answer, guesses: [Guess], progress: Progress, word: Text) -> P
   prove every words: [Text] {
     reaches_any(answer, words, next.rival_places)
       == (reaches_any(answer, words, same) or reaches_any(answer, words, other))
-  }
-
-  prove every words: [Text] {
-    reaches_any(answer, words, next.places) == reaches_any(answer, words + [word], progress.places)
-  }
-
-  prove every words: [Text] {
-    reaches_any(answer, words, same) == reaches_any(answer, words + [word], progress.rival_places)
   }
 
   next

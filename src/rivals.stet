@@ -125,6 +125,7 @@ fn pair_up(typed: [Text], meant: [Text]) -> List<Step> {
       and result[..at].flat_map(each => each.meant_words()) == meant[..at]
       and result[at + 1..].flat_map(each => each.meant_words()) == meant[at + 1..]
   } by {
+    // Each step has one meant word, on both sides of this one.
     one_word_each(result[..at], meant[..at])
     one_word_each(result[at + 1..], meant[at + 1..])
   }

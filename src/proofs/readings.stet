@@ -57,16 +57,10 @@ proof fn follows_by_choice(
   claim completes(answer, guesses, progress, words + [word])
     == completes(answer, guesses, next, words)
 
-  prove every rival: Text {
-    replaced(words + [word], words.size, rival) == words + [rival]
-  }
-
   prove every at in 0..words.size {
     every rival: Text {
       reaches_any(answer, replaced(words + [word], at, rival), progress.places)
         == reaches_any(answer, replaced(words, at, rival), next.places)
     }
-  } by {
-    prove replaced(words + [word], at, rival) == replaced(words, at, rival) + [word]
   }
 }
