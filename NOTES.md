@@ -1,8 +1,8 @@
 # Notes
 
 ## Open questions about the spec
-- Should accents left off ever pass in a protected ending, or where they give a deck's word or another form? They count as one slip, and rules 2, 3 and 7 bar those for every slip. So "telephone" is wrong for `téléphon[é]`, "si" for `sí` with `si` in the deck, and "hablo" for `habló` with `-o` and `-ó` in a set.
-- Is it another form if the stem has lost an accent too? With `-o` and `-ó` in a set, "enseno" for `enseñó` isn't a mix-up, since the stems differ, but it has one form for another. Rule 7 keeps it wrong, with the reason `wrong form`, and it isn't counted among the forms mixed up.
+- Should two words run together be wrong if they're a deck's word with accents left off? That was asked only of a slip in one word, so "porque" is still a missing space for `por que`, even with `porqué` in the deck. Rule 10 could be read to cover it.
+- Should another word's ending count when its stem has lost accents? That was asked only of the meant word. So for `fatigué[s]/fatiguée`, "fatigué" is wrong, but "fatigue" is a dropped letter of `fatiguée`. Writing `fatigué[s]/fatigué[e]` fails both.
 
 ## Rules that must always hold
 1. If I type an answer that the card allows, I'm marked correct, whatever else is in the deck, and whatever the list of forms says.
@@ -25,7 +25,8 @@
   - Single quotes are apostrophes, and ´ isn't. "hola" is wrong for `‘hola’`, and "l´eau" for `l'eau`.
 - Normalizing keeps accents, so "hablo" and "habló" are different, and that ending can be protected.
 - A card is learned if its latest three attempts all passed, and `--streak` changes the three. A typo is a pass.
-- A word from the deck is any word of any answer, so with "pero" in the deck, "el pero" is wrong for "el perro".
+- A word from the deck is any word of any answer, so with "pero" in the deck, "el pero" is wrong for "el perro". That includes the card's own, so "tú tenes" is wrong for `(tú) tienes; (vos) tenés`.
+- Accents aren't put back on a word's part, or on a listed word that's no mix-up of the meant one. So "l'age" is a typo for `l'ange` with `âge` in the deck.
 - A slip that could be on either side of an ending's bracket counts as in the ending, so "comio" and "commo" are both wrong for `com[o]`. So is a stress mark that's added right at the bracket.
 - An ending that's protected in one place on a card is protected wherever that word is on the card.
 - Another word's ending counts only against a word that's a single edit into it, so "prefere" is a typo for `préfère/préfér[é]`.

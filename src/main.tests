@@ -815,3 +815,21 @@ test "a row with too many cells is refused, by a line that counts the blank ones
       == refused("deck: a row has a different number of cells than the header, on line 5")
   })
 }
+
+// ## Limits that README.md gives
+
+test "the starter list takes a noun for a verb, and only the last list is used" with scenarios {
+  with_tool(() => {
+    expect mark_with_forms(["café"], "cafe", spanish_forms)
+      == failed("wrong: café\n  cafe for café (wrong form: verb)\n")
+    write_file("empty", "set,form\n")
+    expect run_command("mark --forms forms --forms empty deck 0 cafe").exit_code == 0
+    expect run_command("mark --forms empty --forms forms deck 0 cafe").exit_code == 1
+  })
+}
+
+test "an optional l' is written as a choice" with scenarios {
+  with_tool(() => {
+    expect mark_with_forms(["l'eau/eau"], each("l'eau", "eau")) == passed("correct\n")
+  })
+}
