@@ -1,9 +1,5 @@
 # Notes
 
-## Open questions about the spec
-- Should two words run together be wrong if they're a deck's word with accents left off? That was asked only of a slip in one word, so "porque" is still a missing space for `por que`, even with `porqué` in the deck. Rule 10 could be read to cover it.
-- Should another word's ending count when its stem has lost accents? That was asked only of the meant word. So for `fatigué[s]/fatiguée`, "fatigué" is wrong, but "fatigue" is a dropped letter of `fatiguée`. Writing `fatigué[s]/fatigué[e]` fails both.
-
 ## Rules that must always hold
 1. If I type an answer that the card allows, I'm marked correct, whatever else is in the deck, and whatever the list of forms says.
 2. If I get a protected ending wrong, it's never let off as a typo, whether or not I type the stem's accents.
@@ -26,10 +22,10 @@
 - Normalizing keeps accents, so "hablo" and "habló" are different, and that ending can be protected.
 - A card is learned if its latest three attempts all passed, and `--streak` changes the three. A typo is a pass.
 - A word from the deck is any word of any answer, so with "pero" in the deck, "el pero" is wrong for "el perro". That includes the card's own, so "tú tenes" is wrong for `(tú) tienes; (vos) tenés`.
-- Accents aren't put back on a word's part, or on a listed word that's no mix-up of the meant one. So "l'age" is a typo for `l'ange` with `âge` in the deck.
+- Accents aren't put back on a word's part, or on a listed word that's no mix-up of the meant one. So "l'age" is a typo for `l'ange` with `âge` in the deck. Nor are they put back on two words run together, so "porque" is a missing space for `por que` with `porqué` in the deck.
 - A slip that could be on either side of an ending's bracket counts as in the ending, so "comio" and "commo" are both wrong for `com[o]`. So is a stress mark that's added right at the bracket.
 - An ending that's protected in one place on a card is protected wherever that word is on the card.
-- Another word's ending counts only against a word that's a single edit into it, so "prefere" is a typo for `préfère/préfér[é]`.
+- Another word's ending counts only against a word that's a single edit into it, so "prefere" is a typo for `préfère/préfér[é]`, and "fatigue" for `fatigué[s]/fatiguée`. Writing `fatigué[s]/fatigué[e]` fails it.
 - For two words run together, that other word has to replace both. So "hablara" is wrong for `hablar a; hablar[á]`, but a typo for `hablar/hablar[á] a`.
 - If slips could be meant for several answers, one that nothing bars is enough. So "gat bonit" is a typo for `gato/gata bonita; gato bonit[o]`, and is shown against `gata bonita`.
 - The reason `a word from the card "…"` names the first card that has the whole typed word, or else the first that has its first part that wasn't meant. It can be given for a word that was nowhere near a slip, too.
