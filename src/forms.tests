@@ -1,5 +1,6 @@
 import random
-import ./model { Listed, forms_file, listed, mixed_pair }
+import ./fixtures { Listed, forms_file, listed }
+import ./model { mixed_pair }
 
 const header = "set,form\n"
 

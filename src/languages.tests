@@ -1,13 +1,10 @@
 // These tests go from a deck's text to the verdict, in real languages and on every keyboard. The
 // program gets words with capitals, punctuation and loose accents, and the model gets them plain.
 import unicode
-import ./deck { Deck }
-import ./forms
+import ./fixtures { Listed, deck_of, listed, marked }
 import ./keyboard { Keyboard }
 import ./keys
-import ./marking { Mark, Verdict }
-import ./model { Entry, Listed, Model, forms_file, listed }
-import ./old_check
+import ./model { Entry, Model }
 import ./wording
 
 // A | comes before a protected ending. Many of the words are one edit apart, and many have a letter
@@ -54,22 +51,6 @@ fn Look.notation(self, word: Entry) -> Text {
   @typed(if word.ending.is_empty() { word.stem } else { "{word.stem}[{word.ending}]" })
 }
 
-// The cards' ids are their positions.
-fn read_deck(answers: [Text], list: [Listed] = []) -> Deck {
-  var text = "id,prompt,answer\n"
-  for id, answer in answers { text.add("{id},,\"{answer.replace("\"", "\"\"")}\"\n") }
-  deck.read(text, forms.read(forms_file(list)))
-}
-
-fn marked(cards: Deck, id: Int, keyboard: Keyboard, typed: Str) -> Mark {
-  card = cards.cards.get("{id}") else panic("the card is missing")
-  marking.mark(cards, card.answer, keyboard, old_check.words(typed))
-}
-
-fn verdict(cards: Deck, id: Int, keyboard: Keyboard, typed: Str) -> Verdict {
-  marked(cards, id, keyboard, typed).verdict
-}
-
 // Returns the word after each edit that uses a key, one of the language's letters or a stray one.
 fn edits(keyboard: Keyboard, text: Str) -> List<Text> {
   var letters = Set.of(keys.neighbors(keyboard).keys())
@@ -95,12 +76,12 @@ test "a word is correct and keeps its ending, however it's written and typed" {
   keyboard = each(Keyboard.all)
   for word in entries(keyboard) {
     for written in Look.all {
-      cards = read_deck([written.notation(word)])
+      cards = deck_of([written.notation(word)])
       read = cards.cards["0"].answer.words()
       expect read.map(each => (each.stem().utf8_lossy(), each.ending().utf8_lossy()))
         == [(word.stem, word.ending)]
       for look in Look.all {
-        expect verdict(cards, 0, keyboard, look.typed(word.text())) == :correct
+        expect marked(cards, look.typed(word.text()), keyboard).verdict == :correct
       }
     }
   }
@@ -111,10 +92,10 @@ test "another card's word is wrong, however it's written and typed" {
   words = entries(keyboard)
   for at, written in Look.all {
     look = Look.all[(at + 1) % Look.all.size]
-    cards = read_deck(words.map(word => written.notation(word)))
+    cards = deck_of(words.map(word => written.notation(word)))
     for id, word in words {
       for other in words.filter(other => other.text() != word.text()) {
-        expect verdict(cards, id, keyboard, look.typed(other.text())) == :wrong
+        expect marked(cards, look.typed(other.text()), keyboard, id).verdict == :wrong
       }
     }
   }
@@ -125,10 +106,10 @@ test "every single edit of every real word agrees with the model" {
   keyboard = each(Keyboard.all)
   plain = Model(keyboard)
   for id, word in entries(keyboard) {
-    cards = read_deck([Look.all[id % Look.all.size].notation(word)])
+    cards = deck_of([Look.all[id % Look.all.size].notation(word)])
     for at, edited in edits(keyboard, word.text()) {
       typed = Look.all[at % Look.all.size].typed(edited)
-      expect (word, typed, verdict(cards, 0, keyboard, typed))
+      expect (word, typed, marked(cards, typed, keyboard).verdict)
         == (word, typed, plain.verdict([[word]], [word], [edited]))
     }
   }
@@ -151,9 +132,9 @@ test "every slip agrees with the model, whichever other word is in the deck" {
     slips = edits(keyboard, word.text()).filter(edited => plain.is_slip(word, edited))
     for id, other in words {
       look = Look.all[id % Look.all.size]
-      cards = read_deck([look.notation(word), look.notation(other)])
+      cards = deck_of([look.notation(word), look.notation(other)])
       for typed in slips {
-        expect (word, other, typed, verdict(cards, 0, keyboard, typed))
+        expect (word, other, typed, marked(cards, typed, keyboard).verdict)
           == (word, other, typed, plain.verdict([[word]], [word, other], [typed]))
       }
     }
@@ -169,8 +150,8 @@ test "every missing space agrees with the model, whichever other word is in the 
       answer = "{Look.plain.notation(first)} {Look.plain.notation(second)}"
       typed = first.text() + second.text()
       for other in words {
-        cards = read_deck([answer, Look.plain.notation(other)])
-        expect (answer, other, verdict(cards, 0, :qwerty, typed))
+        cards = deck_of([answer, Look.plain.notation(other)])
+        expect (answer, other, marked(cards, typed).verdict)
           == (answer, other, plain.verdict([[first, second]], [first, second, other], [typed]))
       }
     }
@@ -258,7 +239,7 @@ fn expect_model_verdicts(
   words = entries(keyboard)
   plain = Model(keyboard, list)
   notations = sketches.map(sketch => sketch.map(each => each.notation(words)).join(";"))
-  cards = read_deck(notations, list)
+  cards = deck_of(notations, list)
   allowed = sketches.map(sketch => sketch.flat_map(each => each.answers(words)))
   in_deck = words.filter(word => allowed.any(answers => answers.any(answer => answer.has(word))))
   for id, answers in allowed {
@@ -277,7 +258,7 @@ fn expect_model_verdicts(
     for text in tries {
       // An apostrophe or a hyphen by itself is punctuation.
       typed = unicode.nfc(text).words().map(word => copy word).filter(word => word is not "'" | "-")
-      expect (text, verdict(cards, id, keyboard, look.typed(text)))
+      expect (text, marked(cards, look.typed(text), keyboard, id).verdict)
         == (text, plain.verdict(answers, in_deck, typed))
     }
   }
@@ -304,7 +285,7 @@ test "an ending counts just where its word could stand, whatever the card's shap
   words = entries_in(rivals)
   plain = Model(:qwerty)
   notation = sketch.map(each => each.notation(words)).join(";")
-  cards = read_deck([notation])
+  cards = deck_of([notation])
   answers = Set.of(sketch.flat_map(each => each.answers(words))).keys()
   in_deck = words.filter(word => answers.any(answer => answer.has(word)))
 
@@ -320,7 +301,7 @@ test "an ending counts just where its word could stand, whatever the card's shap
   }
 
   for typed in tries {
-    expect "{typed} for {notation}: {verdict(cards, 0, :qwerty, typed.join(" "))}"
+    expect "{typed} for {notation}: {marked(cards, typed.join(" ")).verdict}"
       == "{typed} for {notation}: {plain.verdict(answers, in_deck, typed)}"
   }
 }
@@ -343,10 +324,10 @@ test "with a list, every single edit of a word without brackets agrees with the 
   plain = Model(keyboard, list)
   for entry in entries(keyboard) {
     word = Entry { stem: entry.text(), ending: "" }
-    cards = read_deck([word.stem], list)
+    cards = deck_of([word.stem], list)
     for typed in edits(keyboard, word.stem) {
       words = typed.words().map(each => copy each)  // Dropping the only letter leaves no word.
-      expect "{typed} for {word.stem}: {verdict(cards, 0, keyboard, typed)}"
+      expect "{typed} for {word.stem}: {marked(cards, typed, keyboard).verdict}"
         == "{typed} for {word.stem}: {plain.verdict([[word]], [word], words)}"
     }
   }
@@ -385,9 +366,9 @@ test "every choice of accents left off agrees with the model, wherever the brack
     for letters in 0..=unicode.grapheme_count(text) {
       stem = unicode.first_graphemes(text, letters)
       word = Entry { stem, ending: text[stem.size..] }
-      cards = read_deck([look.notation(word), other.stem], list)
+      cards = deck_of([look.notation(word), other.stem], list)
       for typed in tries {
-        expect (word, typed, verdict(cards, 0, keyboard, look.typed(typed)))
+        expect (word, typed, marked(cards, look.typed(typed), keyboard).verdict)
           == (word, typed, plain.verdict([[word]], [word, other], [typed]))
       }
     }
@@ -399,9 +380,9 @@ test "every single edit of a word that has lost its accents agrees with the mode
   keyboard = each(Keyboard.all)
   plain = Model(keyboard)
   for word in entries(keyboard) {
-    cards = read_deck([Look.plain.notation(word)])
+    cards = deck_of([Look.plain.notation(word)])
     for typed in plain.barer_words(word.text()).flat_map(barer => edits(keyboard, barer)) {
-      expect (word, typed, verdict(cards, 0, keyboard, typed))
+      expect (word, typed, marked(cards, typed, keyboard).verdict)
         == (word, typed, plain.verdict([[word]], [word], [typed]))
     }
   }
@@ -433,7 +414,7 @@ test "only the exact ending may follow a stem, whichever of its accents are type
   plain = Model(keyboard)
   for stem in runs(keyboard, 3)[1..] {
     for ending in runs(keyboard, 2)[1..] {
-      cards = read_deck(["{stem}[{ending}]"])
+      cards = deck_of(["{stem}[{ending}]"])
       for typed_stem in plain.barer_words(stem) + [stem] {
         for rest in runs(keyboard, 2) {
           (typed, meant) = (typed_stem + rest, stem + ending)
@@ -445,7 +426,7 @@ test "only the exact ending may follow a stem, whichever of its accents are type
             "correct\n"
           }
 
-          expect wording.feedback(marked(cards, 0, keyboard, typed)) == expected
+          expect wording.feedback(marked(cards, typed, keyboard)) == expected
         }
       }
     }
@@ -475,9 +456,9 @@ test "a deck's word or another form agrees with the model, whichever accents it 
       plain = Model(keyboard, listed(sets))
       both = entries_in("{stem}{own} {stem}{other}")
       words = if sets.is_empty() { both[..] } else { both[..1] }
-      cards = read_deck(words.map(word => word.text()), listed(sets))
+      cards = deck_of(words.map(word => word.text()), listed(sets))
       for typed in plain.barer_words(stem + other) {
-        expect "{typed} for {stem}{own}, {sets}: {verdict(cards, 0, keyboard, typed)}"
+        expect "{typed} for {stem}{own}, {sets}: {marked(cards, typed, keyboard).verdict}"
           == "{typed} for {stem}{own}, {sets}: {plain.verdict([[words[0]]], words, [typed])}"
       }
     }
@@ -497,9 +478,9 @@ test "of a card's two words, the one that only lacks accents is always shown" {
       "{near}; {meant}",
       "({meant}) {near}; {meant}",
     ] {
-      cards = read_deck([answer])
+      cards = deck_of([answer])
       for typed in plain.barer_words(meant).filter(barer => not as_near.has(barer)) {
-        expect wording.feedback(marked(cards, 0, keyboard, typed))
+        expect wording.feedback(marked(cards, typed, keyboard))
           == "typo: {meant}\n  {typed} for {meant} (an accent)\n"
       }
     }

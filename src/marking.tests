@@ -1,18 +1,7 @@
-import ./forms
-import ./model { forms_file, listed }
-import ./old_check
+import ./fixtures { deck_of, listed, marked }
 import ./wording
 
-// Marks an answer to the first card of a deck with these answers.
-fn marked(answers: [Str], typed: Str, sets: Str = "") -> Mark {
-  var text = "id,prompt,answer\n"
-  for id, answer in answers { text.add("{id},,{answer}\n") }
-  cards = deck.read(text, forms.read(forms_file(listed(sets))))
-  card = cards.cards.get("0") else panic("the card is missing")
-  mark(cards, card.answer, :qwerty, old_check.words(typed))
-}
-
-fn verdict(answers: [Str], typed: Str) -> Verdict { marked(answers, typed).verdict }
+fn verdict(answers: [Text], typed: Str) -> Verdict { marked(deck_of(answers), typed).verdict }
 
 test "an allowed answer is correct, even if another card has it too" {
   expect verdict(["(el) coche/auto", "auto"], each("auto", "El  coche!")) == :correct
@@ -54,13 +43,15 @@ test "another card's word is wrong, alone or among others" {
 }
 
 test "a wrong answer is explained by the closest allowed one" {
-  expect marked(["(yo) charl[o]/habl[o]"], "habla").notes
+  expect marked(deck_of(["(yo) charl[o]/habl[o]"]), "habla").notes
     == [Note { step: :paired("habla", "hablo"), finding: :mistake(:wrong_ending) }]
 }
 
 fn lined_up(answer: Str, typed: Str) -> Text {
   sets = "plural: - -s; gender: -o -a; article: el la los; verb: -es -emos -nemos -ngo"
-  marked([answer], typed, sets).notes.flat_map(note => note.step.meant_words()).join(" ")
+  marked(deck_of([answer], listed(sets)), typed).notes
+    .flat_map(note => note.step.meant_words())
+    .join(" ")
 }
 
 test "a word is lined up with one that it's a mix-up of, however near the others are" {
@@ -89,11 +80,13 @@ test "one near miss is closer than two mix-ups" {
 }
 
 test "a wrong word is lined up with one whose accents it lacks" {
-  expect marked([each("bord/côté", "bord; côté"), "cote"], "cote").notes
+  expect marked(deck_of([each("bord/côté", "bord; côté"), "cote"]), "cote").notes
     == [Note { step: :paired("cote", "côté"), finding: :mistake(:other_word("1")) }]
 }
 
-fn remarks(answer: Str, typed: Str) -> Text { wording.remarks(marked([answer], typed)).join("; ") }
+fn remarks(answer: Str, typed: Str) -> Text {
+  wording.remarks(marked(deck_of([answer]), typed)).join("; ")
+}
 
 test "another word's ending counts if the card allows that word in the mistyped one's place" {
   expect remarks("bonit[o]/bonita", "bonit") == "bonit for bonito (wrong ending)"

@@ -1,7 +1,7 @@
 import ./deck
+import ./fixtures { forms_file, listed }
 import ./forms as form_lists
 import ./history as histories
-import ./model { forms_file, listed }
 import ./wording
 
 const deck_file = "id,prompt,answer\ncats,,los gatos\ndog,,el perro\nsing,,cant[o]\n"

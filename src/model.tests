@@ -1,6 +1,7 @@
 // A plain version of README.md's rules for marking, on any keyboard. It works in letters and never
 // in bytes, and calls nothing of the program's.
 import unicode
+import ./fixtures { Listed }
 import ./keyboard { Keyboard }
 import ./keys
 import ./marking { Verdict }
@@ -156,21 +157,6 @@ fn has_other_part(deck: [Entry], typed: Str, meant: [Text]) -> Bool {
   parts(typed).any(part => {
     deck.any(word => parts(word.text()).has(part)) and not meant.any(word => parts(word).has(part))
   })
-}
-
-// A row of a list of forms, already normalized.
-pub data Listed { set: Text, form: Text }
-
-// Reads sets that are written as in "verb: -o -a; article: el la".
-pub fn listed(sets: Str) -> List<Listed> {
-  sets.split(';').list().flat_map(text => {
-    (set, forms) = text.cut(':')
-    (forms else "").words().map(form => Listed { set: set.trim(), form })
-  })
-}
-
-pub fn forms_file(list: [Listed]) -> Text {
-  "set,form\n" + list.map(row => "{row.set},{row.form}\n").join("")
 }
 
 pub data Pair { set: Text, wanted: Text, typed: Text, set_start: Size, stem: Text }
