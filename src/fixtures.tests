@@ -5,7 +5,7 @@ import ./keyboard { Keyboard }
 import ./marking { Mark }
 import ./old_check
 
-// A row of a list of forms, already normalized.
+// A row of a list of forms. The models take the form to be normalized already.
 pub data Listed { set: Text, form: Text }
 
 // Reads sets that are written as in "verb: -o -a; article: el la".

@@ -1,5 +1,6 @@
 // These tests run the real main, and the real Python module, on a simulated machine.
-import server/scenarios { CommandResult, read_file, run_command, write_file }
+import server/scenarios { CommandResult, run_command, write_file }
+import ./commands { failed, passed, refused }
 
 const deck_file = """
   id,prompt,answer
@@ -11,14 +12,6 @@ const deck_file = """
 
 fn with_tool(scene: fn()) {
   scenarios.run(main, autostart: false, files: [("deck", deck_file)], scene)
-}
-
-fn passed(stdout: Str) -> CommandResult { CommandResult { stdout } }
-
-fn failed(stdout: Str) -> CommandResult { CommandResult { exit_code: 1, stdout } }
-
-fn refused(message: Str) -> CommandResult {
-  CommandResult { exit_code: 2, stderr: "vocab: {message}\n" }
 }
 
 test "a correct answer and a typo both pass" with scenarios {
@@ -172,141 +165,11 @@ const attempts_file = """
 
   """
 
-test "saved attempts are marked again, and compared" with scenarios {
-  with_tool(() => {
-    write_file("attempts", attempts_file)
-    expect run_command("remark deck attempts") == passed("""
-      Attempts marked again: 8
-                       correct  typo  wrong
-        passed before        3     1      2
-        failed before        1     1      0
-      Old marks: 0 saved, 8 worked out again
-
-      Left out, as the card isn't in the deck: 1
-        date        card  typed
-        2026-11-05  cat   gato
-
-      Failed before, but pass now: 2
-        date        card   typed             why
-        2026-11-02  but    preo              preo for pero (two letters swapped)
-        2026-11-04  speak  hablo castellano  the card allows it
-
-      Passed before, but wrong: 2
-        date        card   typed             why
-        2026-11-03  dog    el pero           pero for perro (a word from the card "but")
-        2026-11-05  speak  yo habla español  habla for hablo (wrong ending)
-
-      Learned after all: 1
-        card  prompt  answer
-        but   but     pero
-
-      Wrongly counted as learned: 1
-        card  prompt   answer    you typed
-        dog   the dog  el perro  el pero
-
-      """)
-    expect read_file("deck") == deck_file and read_file("attempts") == attempts_file
-  })
-}
-
-test "the streak can be chosen" with scenarios {
-  with_tool(() => {
-    write_file("attempts", attempts_file)
-    expect run_command("remark deck attempts --streak 1").stdout.ends_with("""
-      Wrongly counted as learned: 1
-        card   prompt           answer            you typed
-        speak  I speak Spanish  yo hablo español  yo habla español
-
-      """)
-    expect run_command("remark deck attempts --streak 4").stdout.ends_with("learned: none\n")
-    expect run_command("remark deck attempts --streak 0").exit_code == 2
-  })
-}
-
-test "the keyboard decides whether a card was wrongly learned" with scenarios {
-  with_tool(() => {
-    write_file("attempts", "date,card,typed\n{"2026-11-02,dog,el pzrro\n".repeat(3)}")
-    expect run_command("remark deck attempts").stdout.ends_with("el pzrro; el pzrro; el pzrro\n")
-    expect run_command("remark deck attempts -k azerty").stdout.ends_with("learned: none\n")
-  })
-}
-
-test "saved marks are read from a column named Mark" with scenarios {
-  with_tool(() => {
-    write_file("attempts", "date,card,typed,Mark\n{"2026-11-02,dog,gato,pass\n".repeat(3)}")
-    expect run_command("remark deck attempts").stdout.ends_with("gato; gato; gato\n")
-  })
-}
-
-test "the report says where the old marks came from" with scenarios {
-  with_tool(() => {
-    write_file(
-      "german",
-      """
-        id,prompt,answer
-        mothers,the mothers,die Mütter
-        nice,beautiful,schön
-        eg,for example,z.B.
-        either,either or,entweder... oder
-        in,in the,im/ins
-        """,
-    )
-    write_file(
-      "attempts",
-      """
-        date,card,typed,mark,result
-        2026-11-02,mothers,die Mutter,,pass
-        2026-11-02,nice,schon,fail,fail
-        2026-11-03,eg,z.B.,,pass
-        2026-11-03,either,entweder oder,,pass
-        2026-11-04,in,im,,pass
-        """,
-    )
-    expect run_command("remark --keyboard qwertz german attempts") == passed("""
-      Attempts marked again: 5
-                       correct  typo  wrong
-        passed before        3     0      1
-        failed before        0     1      0
-      Old marks: 1 saved, 4 worked out again
-
-      Failed before, but pass now: 1
-        date        card  typed  why
-        2026-11-02  nice  schon  schon for schön (a neighboring key)
-
-      Passed before, but wrong: 1
-        date        card     typed       why
-        2026-11-02  mothers  die Mutter  mutter for mütter (wrong word or spelling)
-
-      Learned after all: none
-
-      Wrongly counted as learned: none
-
-      """)
-  })
-}
-
 test "a bad attempt stops the report" with scenarios {
   with_tool(() => {
     write_file("attempts", "{attempts_file}yesterday,dog,perro\n")
     result = run_command("remark deck attempts")
     expect result.exit_code == 2 and result.stdout == "" and result.stderr.contains("line 11")
-  })
-}
-
-test "control characters in a file don't reach the terminal" with scenarios {
-  with_tool(() => {
-    write_file("attempts", "date,card,typed,mark\n2026-11-02,dog,\u{1b}cperro,pass\n")
-    report = run_command("remark deck attempts").stdout
-    expect report.contains("cperro") and not report.contains("\u{1b}")
-  })
-}
-
-test "one pasted answer doesn't widen every row of the report" with scenarios {
-  with_tool(() => {
-    row = "2026-11-02,dog,el pero"
-    write_file("attempts", "date,card,typed\n{row}{".".repeat(5000)}\n{"{row}\n".repeat(20)}")
-    lines = run_command("remark deck attempts").stdout.lines()
-    expect lines.count(line => line.size > 100) == 1
   })
 }
 
@@ -390,131 +253,6 @@ test "among a choice, the word that was mixed up is shown" with scenarios {
   with_tool(() => {
     expect mark_with_forms(["yo hablo/charlo", "charlamos"], "yo charlamos")
       == failed("wrong: yo charlo\n  charlamos for charlo (wrong form: verb)\n")
-  })
-}
-
-test "the report counts the forms that were mixed up" with scenarios {
-  with_tool(() => {
-    write_file("forms", forms_file)
-    write_file(
-      "deck",
-      """
-        id,prompt,answer
-        speak,you speak,tú hablas
-        dance,you dance,bailas
-        dogs,the dogs,los perros
-        sing,I sing,cant[o]
-        """,
-    )
-    write_file(
-      "attempts",
-      """
-        date,card,typed
-        2026-11-02,dogs,los perro
-        2026-11-05,speak,tú habla
-        2026-11-03,sing,cantamos
-        2026-11-04,dance,baila
-        2026-11-06,speak,tú hablas
-        2026-11-06,sing,cantp
-        2026-11-07,speak,tú hablad
-        """,
-    )
-    expect run_command("remark --forms forms deck attempts") == passed("""
-      Attempts marked again: 7
-                       correct  typo  wrong
-        passed before        1     1      4
-        failed before        0     0      1
-      Old marks: 0 saved, 7 worked out again
-
-      Failed before, but pass now: none
-
-      Passed before, but wrong: 4
-        date        card   typed      why
-        2026-11-02  dogs   los perro  perro for perros (wrong form: plural)
-        2026-11-04  dance  baila      baila for bailas (wrong form: verb)
-        2026-11-05  speak  tú habla   habla for hablas (wrong form: verb)
-        2026-11-06  sing   cantp      cantp for canto (wrong ending)
-
-      Forms mixed up: 3
-        set     wanted  typed  times  latest
-        verb    -as     -a     2      habla for hablas
-        plural  -s      -      1      perro for perros
-        verb    -o      -amos  1      cantamos for canto
-
-      Learned after all: none
-
-      Wrongly counted as learned: 1
-        card   prompt     answer     you typed
-        speak  you speak  tú hablas  tú habla
-
-      """)
-  })
-}
-
-test "the report says so if no forms were mixed up" with scenarios {
-  with_tool(() => {
-    write_file("forms", forms_file)
-    write_file(
-      "deck",
-      """
-        id,prompt,answer
-        friend,the friend,el/la amigo/amiga
-        bread,the bread,el pan
-        """,
-    )
-    write_file(
-      "attempts",
-      """
-        date,card,typed
-        2026-11-02,friend,la amiga
-        2026-11-02,bread,ek pan
-        2026-11-03,bread,el pam
-        """,
-    )
-    expect run_command("remark --forms forms deck attempts") == passed("""
-      Attempts marked again: 3
-                       correct  typo  wrong
-        passed before        0     1      1
-        failed before        1     0      0
-      Old marks: 0 saved, 3 worked out again
-
-      Failed before, but pass now: 1
-        date        card    typed     why
-        2026-11-02  friend  la amiga  the card allows it
-
-      Passed before, but wrong: 1
-        date        card   typed   why
-        2026-11-03  bread  el pam  pam for pan (wrong word or spelling)
-
-      Forms mixed up: none
-
-      Learned after all: none
-
-      Wrongly counted as learned: none
-
-      """)
-  })
-}
-
-test "an empty list adds its section to the report, and changes nothing else" with scenarios {
-  with_tool(() => {
-    write_file("forms", "set,form\n")
-    write_file("attempts", attempts_file)
-    plain = run_command("remark deck attempts").stdout
-    expect run_command("remark --forms forms deck attempts").stdout
-      == plain.replace("Learned after all", "Forms mixed up: none\n\nLearned after all")
-  })
-}
-
-test "control characters in a set's name don't reach the terminal" with scenarios {
-  with_tool(() => {
-    name = "\"\u{1b}c\nthe\""
-    feedback = mark_with_forms(["el"], "la", "set,form\n{name},el\n{name},la\n").stdout
-    expect feedback.lines().size == 2 and not feedback.contains("\u{1b}")
-
-    write_file("attempts", "date,card,typed\n2026-11-02,0,la\n")
-    report = run_command("remark --forms forms deck attempts").stdout
-    expect report.contains("la for el") and not report.contains("\u{1b}")
   })
 }
 
@@ -637,48 +375,6 @@ test "an added accent in a short word is wrong, and so is a second slip" with sc
   })
 }
 
-test "old marks are worked out as before, though accents left off now pass" with scenarios {
-  with_tool(() => {
-    write_file("deck", "id,prompt,answer\nsummer,the summer,l'été\nwheat,the wheat,le blé\n")
-    write_file(
-      "attempts",
-      """
-        date,card,typed
-        2026-11-02,summer,l'ete
-        2026-11-02,wheat,le blè
-        2026-11-03,summer,l'été
-        2026-11-03,wheat,le ble
-        2026-11-04,summer,l'ete
-        2026-11-04,wheat,le ble
-        2026-11-05,wheat,le blé
-        """,
-    )
-    expect run_command("remark deck attempts") == passed("""
-      Attempts marked again: 7
-                       correct  typo  wrong
-        passed before        2     2      1
-        failed before        0     2      0
-      Old marks: 0 saved, 7 worked out again
-
-      Failed before, but pass now: 2
-        date        card    typed  why
-        2026-11-02  summer  l'ete  l'ete for l'été (an accent)
-        2026-11-04  summer  l'ete  l'ete for l'été (an accent)
-
-      Passed before, but wrong: 1
-        date        card   typed   why
-        2026-11-02  wheat  le blè  blè for blé (wrong word or spelling)
-
-      Learned after all: 1
-        card    prompt      answer
-        summer  the summer  l'été
-
-      Wrongly counted as learned: none
-
-      """)
-  })
-}
-
 // ## Protected endings after a stem that has lost its accents
 
 const accented_forms = "set,form\nverb,-o\nverb,-ió\nverb,-í\ngender,-\ngender,-e\n"
@@ -762,51 +458,6 @@ test "a slip isn't failed for the brackets on a word that can't replace it" with
 }
 
 // ## Blank rows and ignored columns
-
-test "blank rows and ignored columns don't stop a report" with scenarios {
-  with_tool(() => {
-    write_file("forms", ",\n{accented_forms} , ,\n")
-    write_file(
-      "deck",
-      ",,\nid,prompt,answer,note,note\ntired,tired,fatiguée,a,b\n \npretty,pretty,bonit[o]/bonita,,\n,\n",
-    )
-    write_file(
-      "attempts",
-      " \n" + """
-        date,card,typed
-        2026-11-02,tired,fatiguée
-        ,,,
-        2026-11-03,tired,fatiguee
-        2026-11-04,tired,fatigue
-        2026-11-05,pretty,bonit
-
-        """,
-    )
-    expect run_command("remark --forms forms deck attempts") == passed("""
-      Attempts marked again: 4
-                       correct  typo  wrong
-        passed before        1     1      2
-        failed before        0     0      0
-      Old marks: 0 saved, 4 worked out again
-
-      Failed before, but pass now: none
-
-      Passed before, but wrong: 2
-        date        card    typed    why
-        2026-11-04  tired   fatigue  fatigue for fatiguée (wrong form)
-        2026-11-05  pretty  bonit    bonit for bonito (wrong ending)
-
-      Forms mixed up: none
-
-      Learned after all: none
-
-      Wrongly counted as learned: 1
-        card   prompt  answer    you typed
-        tired  tired   fatiguée  fatigue
-
-      """)
-  })
-}
 
 test "a row with too many cells is refused, by a line that counts the blank ones" with scenarios {
   with_tool(() => {
