@@ -1,7 +1,7 @@
 // These tests run `remark` on generated files, and compare its lists of cards with a plain model's.
 import random
-import server/scenarios { run_command, write_file }
-import ./main
+import server/scenarios
+import ./commands { vocab }
 
 // Each card has a word of its own, and the ids are easy to confuse. `gone` isn't in the deck.
 table Card | id: Str | stem: Str | swapped_stem: Str {
@@ -94,18 +94,15 @@ fn model_lists(rows: [Row], streak: Size) -> Text {
 
 fn expect_model_lists(rows: [Row]) {
   attempts = "date,card,typed,mark\n" + rows.map(row => row.line()).join("")
-  scenarios.run(main.main, autostart: false, files: [("deck", deck_file)], () => {
-    write_file("attempts", attempts)
-    for streak in 1..=3 {
-      result = run_command("remark deck attempts --streak {streak}")
-      expect result.exit_code == 0
-      lines = result.stdout.lines().map(line => line.words().list().join(" "))
-      expect lines[0] == "Attempts marked again: {rows.count(row => row.card != :gone)}"
-      expect lines[4] == model_sources(rows)
-      start = lines.find_where(line => line.starts_with("Learned")) else panic("there's no list")
-      expect lines[start..].join("\n") == model_lists(rows, streak)
-    }
-  })
+  for streak in 1..=3 {
+    result = vocab("remark deck attempts --streak {streak}", deck_file, attempts)
+    expect result.exit_code == 0
+    lines = result.stdout.lines().map(line => line.words().list().join(" "))
+    expect lines[0] == "Attempts marked again: {rows.count(row => row.card != :gone)}"
+    expect lines[4] == model_sources(rows)
+    start = lines.find_where(line => line.starts_with("Learned")) else panic("there's no list")
+    expect lines[start..].join("\n") == model_lists(rows, streak)
+  }
 }
 
 type Rows = List<Row> where it.size <= 30
