@@ -12,6 +12,7 @@ test "after --, an answer is never taken for an option" with scenarios {
   suffixes = deck_file(["-ito"])
   expect vocab("mark deck 0 -- -ito", suffixes) == passed("correct\n")
   expect vocab("mark deck 0 -- -h", suffixes).exit_code == 1
+  expect vocab("mark deck 0 -- -ITA!", deck_file(["-ito/-ita"])) == passed("correct\n")
 }
 
 test "the keyboard can be chosen" with scenarios {
@@ -59,6 +60,12 @@ test "a bad attempt stops the report" with scenarios {
   attempts = "date,card,typed\n{"2026-11-02,dog,el perro\n".repeat(9)}yesterday,dog,perro\n"
   result = vocab("remark deck attempts", dog_deck, attempts)
   expect result.exit_code == 2 and result.stdout == "" and result.stderr.contains("line 11")
+}
+
+test "a day that its month doesn't have stops the report" with scenarios {
+  attempts = "date,card,typed\n2026-02-28,dog,perro\n2026-02-30,dog,perro\n"
+  result = vocab("remark deck attempts", dog_deck, attempts)
+  expect result.exit_code == 2 and result.stdout == "" and result.stderr.contains("line 3")
 }
 
 test "a bad list of forms stops either command, and says where" with scenarios {

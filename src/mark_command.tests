@@ -51,6 +51,24 @@ test "a wrong answer says what's wrong" with scenarios {
   expect vocab("mark deck but", spanish_deck) == failed("wrong: pero\n  pero (left out)\n")
 }
 
+test "an optional word is shown only if it was typed" with scenarios {
+  expect mark(["(yo) habl[o] español"], "pues yo hablo")
+    == failed("wrong: yo hablo español\n  pues (doesn't belong here)\n  español (left out)\n")
+  expect mark(["(el) coche/auto"], `""`) == failed("wrong: coche\n  coche (left out)\n")
+}
+
+test "each word gets the first of its reasons" with scenarios {
+  forms = forms_file(listed("verb: -o -a; link: pero sino"))
+  answers: List<Text> = ["cant[o] con mi gat[o] y mi perro", "gatos", "pero"]
+  expect mark(answers, "canta con mi gatos y mi pero", forms) == failed("""
+    wrong: canto con mi gato y mi perro
+      canta for canto (wrong form: verb)
+      gatos for gato (wrong ending)
+      pero for perro (a word from the card "2")
+
+    """)
+}
+
 // ## Apostrophes
 
 const french_deck = """
@@ -192,6 +210,11 @@ test "a slip is wrong if it's another word or form without its accents" with sce
     == failed("wrong: perro\n  perri for perro (wrong form)\n")
 }
 
+test "accents aren't put back on two words run together" with scenarios {
+  expect mark(["la razón por que vine", "el porqué"], "la razón porque vine")
+    == passed("typo: la razón por que vine\n  porque for por que (a missing space)\n")
+}
+
 // ## Protected endings
 
 test "a stem's last letter doesn't stand in for a missing ending" with scenarios {
@@ -218,6 +241,22 @@ test "a slip isn't failed for the brackets on a word that can't replace it" with
       kune for lune (a neighboring key)
 
     """)
+}
+
+test "slips are shown against an answer that nothing bars" with scenarios {
+  expect mark(["gato/gata bonita; gato bonit[o]"], "gat bonit") == passed("""
+    typo: gata bonita
+      gat for gata (a dropped letter)
+      bonit for bonita (a dropped letter)
+
+    """)
+}
+
+test "another word's ending doesn't count once its stem has lost accents" with scenarios {
+  expect mark(["fatigué[s]/fatiguée"], "fatigue")
+    == passed("typo: fatiguée\n  fatigue for fatiguée (a dropped letter)\n")
+  expect mark(["fatigué[s]/fatiguée"], "fatigué").exit_code == 1
+  expect mark(["fatigué[s]/fatigué[e]"], each("fatigue", "fatigué")).exit_code == 1
 }
 
 // ## A list of forms

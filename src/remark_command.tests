@@ -72,6 +72,47 @@ test "the streak can be chosen" with scenarios {
   expect vocab("{command} 0", spanish_deck, spanish_attempts).exit_code == 2
 }
 
+test "a streak goes by the attempts' dates, whatever their order in the file" with scenarios {
+  deck = "id,prompt,answer\nspeak,I speak,habl[o]\ndog,dog,perro\n"
+  attempts = """
+    date,card,typed
+    2026-11-04,speak,hablo
+    2026-11-03,speak,habla
+    2026-11-02,speak,digo
+    2026-11-02,cat,gato
+    2026-11-02,dog,prero
+    2026-11-03,dog,perro
+    """
+  expect vocab("remark --streak 2 deck attempts", deck, attempts) == passed("""
+    Attempts marked again: 5
+                     correct  typo  wrong
+      passed before        2     0      1
+      failed before        0     1      1
+    Old marks: 0 saved, 5 worked out again
+
+    Left out, as the card isn't in the deck: 1
+      date        card  typed
+      2026-11-02  cat   gato
+
+    Failed before, but pass now: 1
+      date        card  typed  why
+      2026-11-02  dog   prero  prero for perro (two letters swapped)
+
+    Passed before, but wrong: 1
+      date        card   typed  why
+      2026-11-03  speak  habla  habla for hablo (wrong ending)
+
+    Learned after all: 1
+      card  prompt  answer
+      dog   dog     perro
+
+    Wrongly counted as learned: 1
+      card   prompt   answer  you typed
+      speak  I speak  hablo   habla
+
+    """)
+}
+
 test "the keyboard decides whether a card was wrongly learned" with scenarios {
   attempts = "date,card,typed\n{"2026-11-02,dog,el pzrro\n".repeat(3)}"
   on_qwerty = vocab("remark deck attempts", spanish_deck, attempts)
