@@ -5,6 +5,7 @@ import ./fixtures { Listed, deck_of, listed, marked }
 import ./keyboard { Keyboard }
 import ./keys
 import ./model { Entry, Model }
+import ./sketches { Look, Sketch, Typings, Typist, entries_in }
 import ./wording
 
 // A | comes before a protected ending. Many of the words are one edit apart, and many have a letter
@@ -22,54 +23,13 @@ const short_words = "j'ai t'a|s j|'ai po' 'em o'1 4'x м'яч я\u{301}'ю 10km 
 
 fn entries(keyboard: Keyboard) -> List<Entry> { entries_in("{vocabulary(keyboard)} {short_words}") }
 
-fn entries_in(list: Str) -> List<Entry> {
-  list.words().map(word => {
-    (stem, ending) = word.cut('|')
-    Entry { stem, ending: ending else "" }
-  })
-}
-
-// Ways to write a word that should make no difference.
-table Look   | opening: Str | closing: Str | is_upper: Bool | is_decomposed: Bool {
-  plain      | ""           | ""           | false          | false
-  shouted    | "¡"          | "!"          | true           | false
-  decomposed | ""           | ","          | false          | true
-  asked      | "¿"          | "?"          | true           | true
-  quoted     | "\""         | ".\""        | false          | false
-  typeset    | "«\u{200b}"  | "…»"         | false          | false
-}
-
-fn Look.letters(self, text: Str) -> Text {
-  if self == :typeset { return text.replace("'", "’").replace("-", "\u{2011}") }
-  cased = if @is_upper { unicode.upper(text.replace("ß", "ẞ")) } else { copy text }
-  if @is_decomposed { unicode.nfd(cased) } else { cased }
-}
-
-fn Look.typed(self, word: Str) -> Text { "{@opening}{@letters(word)}{@closing}" }
-
-fn Look.notation(self, word: Entry) -> Text {
-  @typed(if word.ending.is_empty() { word.stem } else { "{word.stem}[{word.ending}]" })
-}
-
-// Returns the word after each edit that uses a key, one of the language's letters or a stray one.
-fn edits(keyboard: Keyboard, text: Str) -> List<Text> {
+// Edits use a key, one of the language's letters or a stray one.
+fn typist_on(keyboard: Keyboard, list: [Listed] = []) -> Typist {
+  words = entries(keyboard)
   var letters = Set.of(keys.neighbors(keyboard).keys())
   letters.extend("éж7\u{300}\u{301}".char_list())
-  for entry in entries(keyboard) { letters.extend(entry.text().char_list()) }
-
-  word = text.char_list()
-  var edited = List<List<Char>>()
-  for at in 0..word.size { edited.push(word[..at] + word[at + 1..]) }
-  for at in 1..word.size {
-    edited.push(word[..at - 1] + [word[at], word[at - 1]] + word[at + 1..])
-  }
-
-  for letter in letters {
-    for at in 0..word.size { edited.push(word[..at] + [letter] + word[at + 1..]) }
-    for at in 0..=word.size { edited.push(word[..at] + [letter] + word[at..]) }
-  }
-
-  edited.map(chars => unicode.nfc(chars.map(c => "{c}").join("")))
+  for word in words { letters.extend(word.text().char_list()) }
+  Typist { words, letters: letters.keys(), model: Model(keyboard, list) }
 }
 
 test "a word is correct and keeps its ending, however it's written and typed" {
@@ -107,7 +67,7 @@ test "every single edit of every real word agrees with the model" {
   plain = Model(keyboard)
   for id, word in entries(keyboard) {
     cards = deck_of([Look.all[id % Look.all.size].notation(word)])
-    for at, edited in edits(keyboard, word.text()) {
+    for at, edited in typist_on(keyboard).edits(word.text()) {
       typed = Look.all[at % Look.all.size].typed(edited)
       expect (word, typed, marked(cards, typed, keyboard).verdict)
         == (word, typed, plain.verdict([[word]], [word], [edited]))
@@ -129,7 +89,7 @@ test "every slip agrees with the model, whichever other word is in the deck" {
   plain = Model(keyboard)
   words = entries_in(elisions)
   for word in words {
-    slips = edits(keyboard, word.text()).filter(edited => plain.is_slip(word, edited))
+    slips = typist_on(keyboard).slips(word)
     for id, other in words {
       look = Look.all[id % Look.all.size]
       cards = deck_of([look.notation(word), look.notation(other)])
@@ -160,102 +120,25 @@ test "every missing space agrees with the model, whichever other word is in the 
 
 // ## Whole decks
 
-data Pick { entry: u8, look: Look }
-type Choice = List<Pick> where 1 <= it.size <= 2
-type Run = List<Choice> where it.size <= 2
-data Wording { before: Run, first: Choice, between: Run, rest: Run }
-type Sketch = List<Wording> where 1 <= it.size <= 2
 type Sketches = List<Sketch> where 1 <= it.size <= 4
-
-fn Pick.among(self, words: [Entry]) -> Entry { words[Int(@entry) % words.size] }
-
-// Returns each run of words, and whether it's optional.
-fn Wording.runs(self) -> List<(Run, Bool)> {
-  all: List<(Run, Bool)> = [(@before, true), ([@first], false), (@between, true), (@rest, false)]
-  all.filter(((run, _)) => not run.is_empty())
-}
-
-// The shortest words go first, since after a long one they would be refused as endings.
-fn choice_notation(choice: Choice, words: [Entry]) -> Text {
-  picks = choice.sorted_by(pick => min(pick.among(words).letters(), 3))
-  picks.map(pick => pick.look.notation(pick.among(words))).join("/")
-}
-
-fn Wording.notation(self, words: [Entry]) -> Text {
-  @runs()
-    .map(((run, is_optional)) => {
-      choices = run.map(choice => choice_notation(choice, words))
-      if is_optional { "({choices.join(" ")})" } else { choices.join(" ") }
-    })
-    .join(" ")
-}
-
-fn Wording.answers(self, words: [Entry]) -> List<List<Entry>> {
-  var answers: List<List<Entry>> = [[]]
-  for (run, is_optional) in @runs() {
-    var longer = copy answers
-    for choice in run {
-      longer = longer.flat_map(start => choice.map(pick => start + [pick.among(words)]))
-    }
-
-    answers = if is_optional { longer + answers } else { longer }
-  }
-
-  answers
-}
-
-type Typing = slipped(u16) | edited(u16) | barer(u8) | no_space | left_out | instead(Pick) | exactly
-
-fn type_out(keyboard: Keyboard, plain: Model, word: Entry, typing: Typing) -> Text {
-  match typing {
-    :slipped(n) => {
-      // Many of these land in an ending, or on another word of the deck.
-      slips = edits(keyboard, word.text()).filter(edited => plain.is_slip(word, edited))
-      if slips.is_empty() { "{word.text()} " } else { "{slips[Int(n) % slips.size]} " }
-    }
-    :edited(n) => {
-      all = edits(keyboard, word.text())
-      "{all[Int(n) % all.size]} "
-    }
-    :barer(n) => {
-      all = plain.barer_words(word.text()) + [word.text()]
-      "{all[Int(n) % all.size]} "
-    }
-    :no_space => word.text()
-    :left_out => ""
-    :instead(pick) => "{pick.among(entries(keyboard)).text()} "
-    :exactly => "{word.text()} "
-  }
-}
 
 fn expect_model_verdicts(
   keyboard: Keyboard,
   list: [Listed],
-  sketches: Sketches,
+  drawn: Sketches,
   pick: u8,
-  typings: [Typing; 7],
+  typings: Typings,
   look: Look,
 ) {
   words = entries(keyboard)
   plain = Model(keyboard, list)
-  notations = sketches.map(sketch => sketch.map(each => each.notation(words)).join(";"))
-  cards = deck_of(notations, list)
-  allowed = sketches.map(sketch => sketch.flat_map(each => each.answers(words)))
+  typist = typist_on(keyboard, list)
+  cards = deck_of(drawn.map(sketch => sketch.notation(words)), list)
+  allowed = drawn.map(sketch => sketch.answers(words))
   in_deck = words.filter(word => allowed.any(answers => answers.any(answer => answer.has(word))))
   for id, answers in allowed {
     meant = answers[Int(pick) % answers.size]
-    exact = meant.map(word => type_out(keyboard, plain, word, :exactly))
-    mistyped = List.filled_by(meant.size, at => type_out(keyboard, plain, meant[at], typings[at]))
-
-    // Most random typings are plainly wrong, so one or two at a time are also tried.
-    var tries = [exact, mistyped].map(pieces => pieces.join(""))
-    for start in 0..meant.size {
-      for end in start + 1..=min(start + 2, meant.size) {
-        tries.push((exact[..start] + mistyped[start..end] + exact[end..]).join(""))
-      }
-    }
-
-    for text in tries {
+    for text in typist.tries(meant, typings) {
       // An apostrophe or a hyphen by itself is punctuation.
       typed = unicode.nfc(text).words().map(word => copy word).filter(word => word is not "'" | "-")
       expect (text, marked(cards, look.typed(text), keyboard, id).verdict)
@@ -266,12 +149,12 @@ fn expect_model_verdicts(
 
 test "whole decks of real words agree with the model" (
   keyboard: Keyboard,
-  sketches: Sketches,
+  drawn: Sketches,
   pick: u8,
-  typings: [Typing; 7],
+  typings: Typings,
   look: Look,
 ) {
-  expect_model_verdicts(keyboard, [], sketches, pick, typings, look)
+  expect_model_verdicts(keyboard, [], drawn, pick, typings, look)
 }
 
 // "bonit" is a slip in three of these, and spoils the ending of one. "bonitaa" is a missing space,
@@ -284,9 +167,9 @@ test "an ending counts just where its word could stand, whatever the card's shap
   set_time_limit(120s)
   words = entries_in(rivals)
   plain = Model(:qwerty)
-  notation = sketch.map(each => each.notation(words)).join(";")
+  notation = sketch.notation(words)
   cards = deck_of([notation])
-  answers = Set.of(sketch.flat_map(each => each.answers(words))).keys()
+  answers = Set.of(sketch.answers(words)).keys()
   in_deck = words.filter(word => answers.any(answer => answer.has(word)))
 
   var tries = Set<List<Text>>()
@@ -325,7 +208,7 @@ test "with a list, every single edit of a word without brackets agrees with the 
   for entry in entries(keyboard) {
     word = Entry { stem: entry.text(), ending: "" }
     cards = deck_of([word.stem], list)
-    for typed in edits(keyboard, word.stem) {
+    for typed in typist_on(keyboard).edits(word.stem) {
       words = typed.words().map(each => copy each)  // Dropping the only letter leaves no word.
       expect "{typed} for {word.stem}: {marked(cards, typed, keyboard).verdict}"
         == "{typed} for {word.stem}: {plain.verdict([[word]], [word], words)}"
@@ -335,13 +218,13 @@ test "with a list, every single edit of a word without brackets agrees with the 
 
 test "with a list, whole decks agree with the model" (
   keyboard: Keyboard,
-  sketches: Sketches,
+  drawn: Sketches,
   pick: u8,
-  typings: [Typing; 7],
+  typings: Typings,
   look: Look,
 ) {
   set_time_limit(120s)
-  expect_model_verdicts(keyboard, listed(sets(keyboard)), sketches, pick, typings, look)
+  expect_model_verdicts(keyboard, listed(sets(keyboard)), drawn, pick, typings, look)
 }
 
 // ## Accents left off
@@ -381,7 +264,8 @@ test "every single edit of a word that has lost its accents agrees with the mode
   plain = Model(keyboard)
   for word in entries(keyboard) {
     cards = deck_of([Look.plain.notation(word)])
-    for typed in plain.barer_words(word.text()).flat_map(barer => edits(keyboard, barer)) {
+    for typed in plain.barer_words(word.text())
+        .flat_map(barer => typist_on(keyboard).edits(barer)) {
       expect (word, typed, marked(cards, typed, keyboard).verdict)
         == (word, typed, plain.verdict([[word]], [word], [typed]))
     }
