@@ -118,197 +118,3 @@ test "words run together keep their own endings, and that of a word that could r
 test "a wrong answer's slips aren't blamed on other words' brackets either" {
   expect remarks("lune [une]", "kune") == "kune for lune (a neighboring key); une (left out)"
 }
-
-// ## A plain model
-// It writes out every allowed answer and every slip, and calls nothing of the program's. Its words
-// use only q, w and p, of which q and w are neighbors.
-
-table Sample | stem: Str | ending: Str {
-  short      | "qp"      | ""
-  half       | "wp"      | ""
-  whole      | "qpwp"    | ""
-  near       | "qpqp"    | ""
-  long       | "qpwpp"   | ""
-  inflected  | "qpw"     | "p"
-  feminine   | "qpw"     | "q"
-  doubled    | "wqp"     | "pw"
-}
-
-fn Sample.text(self) -> Text { "{@stem}{@ending}" }
-
-fn Sample.notation(self) -> Text {
-  if @ending.is_empty() { @text() } else { "{@stem}[{@ending}]" }
-}
-
-data Choice { first: Sample, second: Sample? }
-data Run { first: Choice, second: Choice? }
-data Wording { before: Run?, required: Choice, after: Run? }
-data Sketch { first: Wording, second: Wording? }
-
-fn one_or_two<T: Copy>(take first: T, take second: T?) -> List<T> {
-  if second is some(other) { [first, other] } else { [first] }
-}
-
-fn Choice.samples(self) -> List<Sample> { one_or_two(@first, @second) }
-
-// A short word goes first, since after a long one it would be refused as an ending.
-fn Choice.notation(self) -> Text {
-  @samples().sorted_by(sample => sample.text().size > 2).map(sample => sample.notation()).join("/")
-}
-
-fn optional_notation(optional: Run?) -> Text {
-  run = optional else return ""
-  "({one_or_two(run.first, run.second).map(choice => choice.notation()).join(" ")})"
-}
-
-fn Sketch.notation(self) -> Text {
-  one_or_two(@first, @second)
-    .map(w => "{optional_notation(w.before)} {w.required.notation()} {optional_notation(w.after)}")
-    .join(";")
-}
-
-fn followed_by(starts: [List<Sample>], choice: Choice) -> List<List<Sample>> {
-  starts.flat_map(start => choice.samples().map(sample => start + [sample]))
-}
-
-fn maybe_followed_by(starts: [List<Sample>], optional: Run?) -> List<List<Sample>> {
-  run = optional else return copy starts
-  var longer = copy starts
-  for choice in one_or_two(run.first, run.second) { longer = followed_by(longer, choice) }
-  starts + longer
-}
-
-fn Sketch.answers(self) -> List<List<Sample>> {
-  one_or_two(@first, @second).flat_map(wording => {
-    starts = maybe_followed_by([[]], wording.before)
-    maybe_followed_by(followed_by(starts, wording.required), wording.after)
-  })
-}
-
-// One edit to a word. It changes the letters from `start` up to `end`.
-data Change { typed: Text, start: Size, end: Size, is_slip: Bool }
-
-fn model_near(a: Str, b: Str) -> Bool { a == b or (a != "p" and b != "p") }
-
-fn changes(word: Str) -> List<Change> {
-  var all = List<Change>()
-  for start in 0..=word.size {
-    var options = List<(Size, Text, Bool)>()
-    for key in ["q", "w", "p"] {
-      beside = [start - 1, start].filter(at => 0 <= at < word.size)
-      options.push((start, key, beside.any(at => model_near(word[at..at + 1], key))))
-      if start < word.size {
-        options.push((start + 1, key, model_near(word[start..start + 1], key)))
-      }
-    }
-
-    if start < word.size { options.push((start + 1, "", true)) }
-    if start + 1 < word.size {
-      options.push((start + 2, "{word[start + 1..start + 2]}{word[start..start + 1]}", true))
-    }
-
-    for (end, put, is_near) in options {
-      typed = "{word[..start]}{put}{word[end..]}"
-      if typed != word {
-        all.push(Change { typed, start, end, is_slip: is_near and word.size >= 4 })
-      }
-    }
-  }
-
-  all
-}
-
-// The typed word stands for meant[start..end]. Says whether any edit that gives it touches the
-// protected ending of one of those, or of a word that the card allows in their place.
-fn spoils_an_ending(
-  answers: [List<Sample>],
-  meant: [Text],
-  start: Int,
-  end: Int,
-  typed: Str,
-) -> Bool {
-  Sample.all.any(sample => {
-    instead = meant[..start] + [sample.text()] + meant[end..]
-    answers.any(words => words.has(sample))
-      and (meant[start..end].has(sample.text())
-        or answers.any(words => words.map(word => word.text()) == instead))
-      and not sample.ending.is_empty()
-      and changes(sample.text()).any(change => {
-        change.typed == typed
-          and (change.end > sample.stem.size or change.start == sample.stem.size)
-      })
-  })
-}
-
-fn model_verdict(answers: [List<Sample>], other: Sample, typed: [Text]) -> Verdict {
-  texts = answers.map(samples => samples.map(sample => sample.text()))
-  if texts.any(words => words == typed) { return :correct }
-
-  is_real = typed.map(word => word == other.text() or texts.any(words => words.has(word)))
-  for words in texts {
-    if words.size == typed.size {
-      var unexplained = 0
-      for at, word in words {
-        is_slip = changes(word).any(change => change.is_slip and change.typed == typed[at])
-        if typed[at] == word { continue }
-        if is_real[at] or not is_slip or spoils_an_ending(answers, words, at, at + 1, typed[at]) {
-          unexplained += 1
-        }
-      }
-
-      if unexplained == 0 { return :typo }
-    }
-
-    for at in 1..words.size {
-      joined = words[..at - 1] + [words[at - 1] + words[at]] + words[at + 1..]
-      if joined != typed or is_real[at - 1] { continue }
-      if not spoils_an_ending(answers, words, at - 1, at + 1, typed[at - 1]) { return :typo }
-    }
-  }
-
-  :wrong
-}
-
-type Typing = exactly | edited(u8) | no_space | left_out | instead(Sample) | and_then(Sample)
-
-fn type_out(meant: [Sample], typings: [Typing; 5]) -> List<Text> {
-  var text = ""
-  for at, sample in meant {
-    word = sample.text()
-    text.add(match typings[at] {
-      :exactly => "{word} "
-      :edited(n) => "{changes(word)[Int(n) % changes(word).size].typed} "
-      :no_space => word
-      :left_out => ""
-      :instead(other) => "{other.text()} "
-      :and_then(other) => "{word} {other.text()} "
-    })
-  }
-
-  text.words().map(word => copy word)
-}
-
-test "marks agree with the model" (sketch: Sketch, other: Sample, pick: u8, typings: [Typing; 5]) {
-  answers = sketch.answers()
-  meant = answers[Int(pick) % answers.size]
-
-  // Most random typings are plainly wrong, so each is also tried with the rest typed exactly.
-  var tries = [typings] + List.filled(meant.size, [Typing.exactly; 5])
-  for at in 0..meant.size { tries[at + 1][at] = typings[at] }
-  for each_try in tries {
-    typed = type_out(meant, each_try)
-    expect verdict([sketch.notation(), other.notation()], typed.join(" "))
-      == model_verdict(answers, other, typed)
-  }
-}
-
-test "every single edit of every word agrees with the model" {
-  for first in Sample.all {
-    for second in Sample.all {
-      for change in changes(first.text()) {
-        expect verdict([Choice { first, second }.notation(), "qpqp"], change.typed)
-          == model_verdict([[first], [second]], :near, [change.typed])
-      }
-    }
-  }
-}

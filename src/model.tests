@@ -1,5 +1,6 @@
-// A plain version of README.md's rules for marking, on any keyboard. It works in letters and never
-// in bytes, and calls nothing of the program's.
+// The main model: a plain version of every rule that decides a verdict, on any keyboard. It works
+// in letters and never in bytes, and calls nothing of the program's. languages.tests compares it
+// with the program on real words. three_keys.tests has a second model, and says what that adds.
 import unicode
 import ./fixtures { Listed }
 import ./keyboard { Keyboard }

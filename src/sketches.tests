@@ -37,7 +37,7 @@ pub fn Look.notation(self, word: Entry) -> Text {
 
 // ## Cards
 
-data Pick { entry: u8, look: Look }
+pub data Pick { entry: u8, look: Look }
 type Choice = List<Pick> where 1 <= it.size <= 2
 type Run = List<Choice> where it.size <= 2
 data Wording { before: Run, first: Choice, between: Run, rest: Run }
@@ -46,7 +46,7 @@ type Wordings = List<Wording> where 1 <= it.size <= 2
 // The shape of a card's answer. Its picks are filled from whichever words a test gives it.
 pub data Sketch { wordings: Wordings }
 
-fn Pick.among(self, words: [Entry]) -> Entry { words[Int(@entry) % words.size] }
+pub fn Pick.among(self, words: [Entry]) -> Entry { words[Int(@entry) % words.size] }
 
 // Returns each run of words, and whether it's optional.
 fn Wording.runs(self) -> List<(Run, Bool)> {
