@@ -1,15 +1,16 @@
 // Says whether one word is another with accents left off, and finds those that it could be.
+// In names here and elsewhere, such a word "lacks accents".
 import unicode
 import ./keyboard { Keyboard, plain_letter }
 import ./spelling { letter_bounds }
 
-// Each letter is typed in its place, as it is or barer.
+// Each letter is typed in its place, as it is or with accents left off.
 spec fn keeps_each_letter(keyboard: Keyboard, meant: Str, typed: Str) -> Bool {
   letter_bounds(typed).size == letter_bounds(meant).size
     and every n in 0..letter_bounds(meant).size - 1 {
       letter(meant, n) is some(wanted)
         and letter(typed, n) is some(given)
-        and (given == wanted or is_barer_letter(keyboard, wanted, given))
+        and (given == wanted or letter_lacks_accents(keyboard, wanted, given))
     }
 }
 
@@ -28,7 +29,7 @@ pub fn lacks_accents(keyboard: Keyboard, meant: Str, typed: Str) -> Bool {
   for n in 1..meant_bounds.size {
     wanted = meant[meant_bounds[n - 1]..meant_bounds[n]]
     given = typed[typed_bounds[n - 1]..typed_bounds[n]]
-    if given != wanted and not is_barer_letter(keyboard, wanted, given) { return false }
+    if given != wanted and not letter_lacks_accents(keyboard, wanted, given) { return false }
   }
 
   true
@@ -43,7 +44,7 @@ pub fn after_stem(keyboard: Keyboard, stem: Str, typed: Str) -> Str? {
 }
 
 // Says whether the letter was typed on its own key, and with no accent that it doesn't have.
-fn is_barer_letter(keyboard: Keyboard, meant: Str, typed: Str) -> Bool {
+fn letter_lacks_accents(keyboard: Keyboard, meant: Str, typed: Str) -> Bool {
   claim if result { without_accents(typed) == without_accents(meant) }
 
   wanted = unicode.nfd(meant).char_list()

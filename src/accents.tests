@@ -42,15 +42,15 @@ test "every letter for another, with or without a stress mark, agrees with the m
     .flat_map(((base, accented)) => [base] + accented)
     .flat_map(letter => ["{letter}", unicode.nfc("{letter}\u{301}")])
   for meant in letters {
-    barer = plain.barer_words(meant)
+    lacking = plain.lacking_accents(meant)
     expect (meant, letters.filter(typed => lacks_accents(keyboard, meant, typed)))
-      == (meant, letters.filter(typed => barer.has(typed)))
+      == (meant, letters.filter(typed => lacking.has(typed)))
   }
 
   var index = AccentIndex(), fuller = Map<Text, List<Text>>()
   for meant in letters {
     index.add(meant)
-    for typed in plain.barer_words(meant) { fuller.get_or_insert(typed, []).push(meant) }
+    for typed in plain.lacking_accents(meant) { fuller.get_or_insert(typed, []).push(meant) }
   }
 
   for typed in letters {

@@ -55,7 +55,7 @@ type Path { cost: Cost, trail: Frozen<Trail> }
 
 fn Path.then(self, take step: Unjoined, cost_of: fn(Step) -> Cost) -> Path {
   claim result.cost.mistakes == @cost.mistakes + cost_of(old step).mistakes
-  claim if hides_no_mistake(self, cost_of) { hides_no_mistake(result, cost_of) }
+  claim if counts_its_mistakes(self, cost_of) { counts_its_mistakes(result, cost_of) }
 
   Path { cost: @cost.plus(cost_of(step)), trail: Frozen.of(Trail.after(@trail, step)) }
 }
@@ -133,7 +133,7 @@ fn cheapest_path(
   cost_of: fn(Step) -> Cost,
   rank_of: fn(Str, Str) -> Rank,
 ) -> Path {
-  claim hides_no_mistake(result, cost_of)
+  claim counts_its_mistakes(result, cost_of)
   claim if covers(phrase.groups, typed, typed.size, cost_of) { result.cost.mistakes == 0 }
 
   // row[n] is the cheapest path that covers the groups so far and the first n typed words.
@@ -141,7 +141,7 @@ fn cheapest_path(
   for n, word in typed { row.push(row[n].then(:extra(word), cost_of)) }
 
   for done, group in phrase.groups {
-    invariant every path in row { hides_no_mistake(path, cost_of) }
+    invariant every path in row { counts_its_mistakes(path, cost_of) }
     invariant every n in 0..row.size {
       if covers(phrase.groups[..done], typed, n, cost_of) { row[n].cost.mistakes == 0 }
     }
@@ -177,8 +177,8 @@ fn fill_slot(
 ) -> List<Path> {
   require row.size == typed.size + 1
   claim result.size == row.size
-  claim if every path in row { hides_no_mistake(path, cost_of) } {
-    every path in result { hides_no_mistake(path, cost_of) }
+  claim if every path in row { counts_its_mistakes(path, cost_of) } {
+    every path in result { counts_its_mistakes(path, cost_of) }
   }
 
   claim every n in 1..row.size {

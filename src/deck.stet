@@ -62,7 +62,7 @@ pub spec fn is_part_in_deck(deck: Deck, part: Str) -> Bool {
   any word: Text { is_in_deck(deck, word) and has_part(word, part) }
 }
 
-pub spec fn is_bare_deck_word(deck: Deck, keyboard: Keyboard, typed: Str) -> Bool {
+pub spec fn lacks_accents_of_deck_word(deck: Deck, keyboard: Keyboard, typed: Str) -> Bool {
   any word: Text {
     is_in_deck(deck, word) and lacks_accents(keyboard, word, typed)
   }
@@ -84,7 +84,7 @@ pub fn Deck.card_with_part(self, part: Str) -> Str? {
 
 // Returns the id of the first card that has a word whose accents the typed one lacks.
 pub fn Deck.card_with_accented(self, keyboard: Keyboard, typed: Str) -> Str? {
-  claim (result is not none) == is_bare_deck_word(self, keyboard, typed)
+  claim (result is not none) == lacks_accents_of_deck_word(self, keyboard, typed)
 
   words = @index.accents.restore(keyboard, typed)
   @index.words.get(try words.first())

@@ -185,7 +185,7 @@ pub fn Forms.are_two_forms(self, stem: Str, first: Str, second: Str) -> Bool {
 }
 
 // The typed word is the stem and then another form, either of which may have lost accents.
-spec fn hides_other_form(
+spec fn is_stem_and_other_form(
   forms: Forms,
   keyboard: Keyboard,
   typed: Str,
@@ -199,21 +199,26 @@ spec fn hides_other_form(
   }
 }
 
-pub spec fn is_bare_mix_up(forms: Forms, keyboard: Keyboard, typed: Str, meant: Str) -> Bool {
+pub spec fn lacks_accents_of_mix_up(
+  forms: Forms,
+  keyboard: Keyboard,
+  typed: Str,
+  meant: Str,
+) -> Bool {
   any end in letter_bounds(meant) {
-    hides_other_form(forms, keyboard, typed, meant[..end], meant[end..])
+    is_stem_and_other_form(forms, keyboard, typed, meant[..end], meant[end..])
   }
 }
 
 // Says whether the typed word is a mix-up of the meant one, once any missing accents are put back.
-pub fn Forms.hides_mix_up(self, keyboard: Keyboard, typed: Str, meant: Str) -> Bool {
-  claim result == is_bare_mix_up(self, keyboard, typed, meant)
+pub fn Forms.is_mix_up_lacking_accents(self, keyboard: Keyboard, typed: Str, meant: Str) -> Bool {
+  claim result == lacks_accents_of_mix_up(self, keyboard, typed, meant)
 
   letter_bounds(meant).any(end => @has_other_form(keyboard, typed, meant[..end], meant[end..]))
 }
 
 fn Forms.has_other_form(self, keyboard: Keyboard, typed: Str, stem: Str, own: Str) -> Bool {
-  claim result == hides_other_form(self, keyboard, typed, stem, own)
+  claim result == is_stem_and_other_form(self, keyboard, typed, stem, own)
 
   if not @has(own) { return false }
 

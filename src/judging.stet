@@ -2,8 +2,8 @@
 import ./accents { after_stem, lacks_accents }
 import ./alignment { Step }
 import ./answer { Word }
-import ./deck { Deck, is_bare_deck_word, is_in_deck, is_part_in_deck }
-import ./forms { MixUp, is_bare_mix_up, is_mix_up }
+import ./deck { Deck, lacks_accents_of_deck_word, is_in_deck, is_part_in_deck }
+import ./forms { MixUp, lacks_accents_of_mix_up, is_mix_up }
 import ./keyboard { Keyboard }
 import ./slips { Slip, find_slip, is_one_edit, is_slip }
 import ./spelling { has_part, letter_bounds, parts }
@@ -36,7 +36,7 @@ spec fn respects_own_ending(
 ) -> Bool {
   every word in card_words {
     if word.text == meant {
-      respects_ending(word, typed) and not has_other_ending(keyboard, word, typed)
+      respects_ending(word, typed) and not has_stem_and_other_ending(keyboard, word, typed)
     }
   }
 }
@@ -60,11 +60,12 @@ spec fn end_in_two_forms(deck: Deck, typed: Str, meant: Str) -> Bool {
 
 // It's another word or form with accents left off. If it's also the meant word with accents left
 // off, that counts only if the other form was typed in full.
-spec fn is_another_word_bare(deck: Deck, keyboard: Keyboard, typed: Str, meant: Str) -> Bool {
+spec fn lacks_accents_of_another(deck: Deck, keyboard: Keyboard, typed: Str, meant: Str) -> Bool {
   if lacks_accents(keyboard, meant, typed) {
     end_in_two_forms(deck, typed, meant)
   } else {
-    is_bare_deck_word(deck, keyboard, typed) or is_bare_mix_up(deck.forms, keyboard, typed, meant)
+    lacks_accents_of_deck_word(deck, keyboard, typed)
+      or lacks_accents_of_mix_up(deck.forms, keyboard, typed, meant)
   }
 }
 
@@ -122,7 +123,7 @@ pub spec fn is_at_most_a_slip(
     or (is_slip(keyboard, meant, typed, deck.forms.has_word(meant))
       and respects_own_ending(card_words, keyboard, typed, meant)
       and not is_mix_up(deck.forms, typed, meant)
-      and not is_another_word_bare(deck, keyboard, typed, meant)
+      and not lacks_accents_of_another(deck, keyboard, typed, meant)
       and is_excusable(deck, card_words, typed)
       and adds_no_deck_part(deck, typed, [meant]))
 }
@@ -161,17 +162,18 @@ pub fn judge(
     }
     :paired(typed, meant)
         if card_words.any(
-          word => word.text == meant and has_other_ending(keyboard, word, typed)
+          word => word.text == meant and has_stem_and_other_ending(keyboard, word, typed)
         ) => {
       :mistake(:wrong_ending)
     }
     :paired(typed, meant) => match find_slip(keyboard, meant, typed, deck.forms.has_word(meant)) {
       some(_) if spoils_rival => :mistake(:wrong_ending)
-      some(_) if card_words.any(word => word.text == meant and changes_ending(word, typed)) => {
+      some(_) if card_words.any(word => word.text == meant and differs_in_ending(word, typed)) => {
         :mistake(:wrong_ending)
       }
       some(_) if objection(deck, card_words, typed, [meant]) is some(finding) => finding
-      some(_) if hidden_mistake(deck, keyboard, typed, meant) is some(mistake) => :mistake(mistake)
+      some(_) if mistake_lacking_accents(deck, keyboard, typed, meant) is some(mistake) =>
+        :mistake(mistake)
       some(slip) => :slip(slip)
       none => :mistake(name_mistake(deck, card_words, typed, meant))
     }
@@ -201,8 +203,8 @@ fn objection(deck: Deck, card_words: [Word], typed: Str, meant: [Str]) -> Findin
 }
 
 // Returns the mistake that a slip would have been, if its accents had been typed.
-fn hidden_mistake(deck: Deck, keyboard: Keyboard, typed: Str, meant: Str) -> Mistake? {
-  claim (result is not none) == is_another_word_bare(deck, keyboard, typed, meant)
+fn mistake_lacking_accents(deck: Deck, keyboard: Keyboard, typed: Str, meant: Str) -> Mistake? {
+  claim (result is not none) == lacks_accents_of_another(deck, keyboard, typed, meant)
   claim result is none | some(:other_word(_) | :wrong_form)
 
   if lacks_accents(keyboard, meant, typed) {
@@ -210,7 +212,7 @@ fn hidden_mistake(deck: Deck, keyboard: Keyboard, typed: Str, meant: Str) -> Mis
   }
 
   if deck.card_with_accented(keyboard, typed) is some(card) { return :other_word(card) }
-  if deck.forms.hides_mix_up(keyboard, typed, meant) { :wrong_form } else { none }
+  if deck.forms.is_mix_up_lacking_accents(keyboard, typed, meant) { :wrong_form } else { none }
 }
 
 // Returns the first card that has the typed word, or else the first of its parts that wasn't meant.
@@ -229,17 +231,18 @@ fn source_card(deck: Deck, typed: Str, meant: [Str]) -> Text? {
 pub fn spoiled_words(card_words: [Word], typed: Str) -> List<Text> {
   claim every text: Text { result.has(text) == spoils(card_words, typed, text) }
 
-  spoiled = card_words.filter(word => changes_ending(word, typed) and is_one_edit(word.text, typed))
+  spoiled =
+    card_words.filter(word => differs_in_ending(word, typed) and is_one_edit(word.text, typed))
   Set.of(spoiled.map(word => copy word.text)).keys()
 }
 
-fn changes_ending(word: Word, typed: Str) -> Bool {
+fn differs_in_ending(word: Word, typed: Str) -> Bool {
   not word.ending().is_empty()
     and (typed.bytes.starts_with(word.stem()) or not typed.bytes.ends_with(word.ending()))
 }
 
 // Says whether the stem was typed, with or without its accents, and then anything but its ending.
-fn has_other_ending(keyboard: Keyboard, word: Word, typed: Str) -> Bool {
+fn has_stem_and_other_ending(keyboard: Keyboard, word: Word, typed: Str) -> Bool {
   0 < word.stem_size < word.text.size
     and after_stem(keyboard, word.text[..word.stem_size], typed) is some(rest)
     and rest.bytes != word.ending()

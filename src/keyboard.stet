@@ -19,9 +19,10 @@ fn base_letter(letter: Char) -> Char {
   plain_letter(unicode.nfd("{letter}").char_list()[0])
 }
 
-// Does the same for a letter that Unicode doesn't take apart.
-pub fn plain_letter(bare: Char) -> Char {
-  match bare {
+// Returns the letter whose key is held down for one such as ß or ø, which Unicode doesn't split
+// into a letter and an accent. Any other letter comes back unchanged, even é.
+pub fn plain_letter(letter: Char) -> Char {
+  match letter {
     'ß' => 's'
     'æ' => 'a'
     'ø' | 'œ' => 'o'
@@ -29,7 +30,7 @@ pub fn plain_letter(bare: Char) -> Char {
     'đ' => 'd'
     'ı' => 'i'
     'ъ' => 'ь'
-    else => bare
+    else => letter
   }
 }
 

@@ -244,7 +244,7 @@ test "every choice of accents left off agrees with the model, wherever the brack
   other = Entry { stem: "d'cote", ending: "" }
   for id, text in accented_words.words().list() {
     look = Look.all[id % Look.all.size]
-    tries = Model(:qwerty).barer_words(text) + Model(:russian).barer_words(text)
+    tries = Model(:qwerty).lacking_accents(text) + Model(:russian).lacking_accents(text)
     expect not tries.is_empty()
     for letters in 0..=unicode.grapheme_count(text) {
       stem = unicode.first_graphemes(text, letters)
@@ -264,8 +264,8 @@ test "every single edit of a word that has lost its accents agrees with the mode
   plain = Model(keyboard)
   for word in entries(keyboard) {
     cards = deck_of([Look.plain.notation(word)])
-    for typed in plain.barer_words(word.text())
-        .flat_map(barer => typist_on(keyboard).edits(barer)) {
+    for typed in plain.lacking_accents(word.text())
+        .flat_map(lacking => typist_on(keyboard).edits(lacking)) {
       expect (word, typed, marked(cards, typed, keyboard).verdict)
         == (word, typed, plain.verdict([[word]], [word], [typed]))
     }
@@ -299,7 +299,7 @@ test "only the exact ending may follow a stem, whichever of its accents are type
   for stem in runs(keyboard, 3)[1..] {
     for ending in runs(keyboard, 2)[1..] {
       cards = deck_of(["{stem}[{ending}]"])
-      for typed_stem in plain.barer_words(stem) + [stem] {
+      for typed_stem in plain.lacking_accents(stem) + [stem] {
         for rest in runs(keyboard, 2) {
           (typed, meant) = (typed_stem + rest, stem + ending)
           expected = if rest != ending {
@@ -341,7 +341,7 @@ test "a deck's word or another form agrees with the model, whichever accents it 
       both = entries_in("{stem}{own} {stem}{other}")
       words = if sets.is_empty() { both[..] } else { both[..1] }
       cards = deck_of(words.map(word => word.text()), listed(sets))
-      for typed in plain.barer_words(stem + other) {
+      for typed in plain.lacking_accents(stem + other) {
         expect "{typed} for {stem}{own}, {sets}: {marked(cards, typed, keyboard).verdict}"
           == "{typed} for {stem}{own}, {sets}: {plain.verdict([[words[0]]], words, [typed])}"
       }
@@ -355,7 +355,7 @@ test "of a card's two words, the one that only lacks accents is always shown" {
   plain = Model(keyboard)
   for (own, other) in ending_pairs(keyboard) {
     (meant, near) = (long_stem(keyboard) + own, long_stem(keyboard) + other)
-    as_near = plain.barer_words(near) + [near]
+    as_near = plain.lacking_accents(near) + [near]
     for answer in [
       "{near}/{meant}",
       "{meant}/{near}",
@@ -363,7 +363,7 @@ test "of a card's two words, the one that only lacks accents is always shown" {
       "({meant}) {near}; {meant}",
     ] {
       cards = deck_of([answer])
-      for typed in plain.barer_words(meant).filter(barer => not as_near.has(barer)) {
+      for typed in plain.lacking_accents(meant).filter(lacking => not as_near.has(lacking)) {
         expect wording.feedback(marked(cards, typed, keyboard))
           == "typo: {meant}\n  {typed} for {meant} (an accent)\n"
       }

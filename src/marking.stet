@@ -232,7 +232,7 @@ pub proof fn a_typo_has_no_other_form(
 
 // A deck's word without its accents is let off only as a word whose accents it lacks. So it doesn't
 // pass as a slip in another word, and if it's this card's own, the learner is shown missed accents.
-pub proof fn a_typo_hides_no_accents(
+pub proof fn a_typo_lacks_only_its_own_accents(
   deck: Deck,
   answer: Answer,
   keyboard: Keyboard,

@@ -63,14 +63,14 @@ fn changes(meant: [Char], typed: [Char]) -> List<Change> {
 }
 
 // Returns the word with each choice of its accents left off, apart from none of them.
-pub fn Model.barer_words(self, word: Str) -> List<Text> {
+pub fn Model.lacking_accents(self, word: Str) -> List<Text> {
   var words: List<Text> = [""]
   for letter in unicode.graphemes(word) {
     spellings = @spellings(letter)
     words = words.flat_map(start => spellings.map(end => start + end))
   }
 
-  words.filter(barer => barer != word)
+  words.filter(lacking => lacking != word)
 }
 
 // Returns each way to type the letter on its key, with all, some or none of its accents.
@@ -86,7 +86,7 @@ fn Model.spellings(self, letter: Str) -> List<Text> {
 }
 
 pub fn Model.is_slip(self, meant: Entry, typed: Str) -> Bool {
-  if @barer_words(meant.text()).has(typed) { return true }
+  if @lacking_accents(meant.text()).has(typed) { return true }
 
   word = meant.text().char_list()
   changes(word, typed.char_list()).any(change => {
@@ -135,14 +135,14 @@ fn spoils_ending_in_place(
 }
 
 // Says whether accents were left off the word, and not just off its stem.
-fn Model.bares_ending(self, word: Entry, typed: Str) -> Bool {
-  @barer_words(word.text()).has(typed)
-    and not @barer_words(word.stem).any(stem => stem + word.ending == typed)
+fn Model.ending_lacks_accents(self, word: Entry, typed: Str) -> Bool {
+  @lacking_accents(word.text()).has(typed)
+    and not @lacking_accents(word.stem).any(stem => stem + word.ending == typed)
 }
 
 // Says whether the stem was typed without some accents, and then anything but its ending.
-fn Model.misends_barer_stem(self, word: Entry, typed: Str) -> Bool {
-  not word.ending.is_empty() and @barer_words(word.stem).any(stem => {
+fn Model.has_stem_and_other_ending(self, word: Entry, typed: Str) -> Bool {
+  not word.ending.is_empty() and @lacking_accents(word.stem).any(stem => {
     rest = typed.strip_prefix(stem) else return false
 
     // A stress mark would be on the stem's last letter.
@@ -184,19 +184,19 @@ pub fn mixed_pair(list: [Listed], typed: Str, meant: Str) -> Pair? {
 }
 
 // Says whether putting back just the accents of a stem would give a mix-up, with that stem.
-fn Model.hides_mix_up(self, typed: Str, meant: Str) -> Bool {
-  @barer_words(meant).has(typed) and @list.any(wanted => {
+fn Model.is_other_form_in_full(self, typed: Str, meant: Str) -> Bool {
+  @lacking_accents(meant).has(typed) and @list.any(wanted => {
     stem = meant.strip_suffix(wanted.form.trim_prefix("-")) else return false
     @list.any(other => {
       form = other.form.trim_prefix("-")
       mixed_pair([wanted, other], "{stem}{form}", meant) is not none
-        and @barer_words(stem).any(barer => "{barer}{form}" == typed)
+        and @lacking_accents(stem).any(lacking => "{lacking}{form}" == typed)
     })
   })
 }
 
 // Says whether putting accents back would give a deck's word or a mix-up, but not the meant word.
-fn Model.is_another_word_bare(self, deck: [Entry], typed: Str, meant: Str) -> Bool {
+fn Model.lacks_accents_of_another(self, deck: [Entry], typed: Str, meant: Str) -> Bool {
   var others = deck.map(word => word.text())
   for wanted in @list {
     stem = meant.strip_suffix(wanted.form.trim_prefix("-")) else continue
@@ -206,7 +206,7 @@ fn Model.is_another_word_bare(self, deck: [Entry], typed: Str, meant: Str) -> Bo
     }
   }
 
-  not @barer_words(meant).has(typed) and others.any(word => @barer_words(word).has(typed))
+  not @lacking_accents(meant).has(typed) and others.any(word => @lacking_accents(word).has(typed))
 }
 
 // `answers` is all that the card allows, written out, and `deck` is every word of every card.
@@ -227,12 +227,13 @@ pub fn Model.verdict(self, answers: [List<Entry>], deck: [Entry], typed: [Text])
         @is_slip(answer[at], typed[at])
           and not is_real_mistake[at]
           and not spoils_ending_in_place(answers, words, at, at + 1, typed[at])
-          and not @hides_mix_up(typed[at], words[at])
-          and not @is_another_word_bare(deck, typed[at], words[at])
+          and not @is_other_form_in_full(typed[at], words[at])
+          and not @lacks_accents_of_another(deck, typed[at], words[at])
           and not answers.any(other => {
             other.any(word => {
               word.text() == words[at]
-                and (@bares_ending(word, typed[at]) or @misends_barer_stem(word, typed[at]))
+                and (@ending_lacks_accents(word, typed[at])
+                  or @has_stem_and_other_ending(word, typed[at]))
             })
           })
           and not has_other_part(deck, typed[at], [words[at]])

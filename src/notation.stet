@@ -21,7 +21,7 @@ pub fn parse(text: Str) -> Answer {
 
 // Normalizing drops punctuation and puts no space in its place, so ne...pas would be "nepas".
 fn runs_words_together(text: Str) -> Bool {
-  // An accent belongs to its letter, and an ending's brackets aren't part of the word.
+  // A mark belongs to its letter, and an ending's brackets aren't part of the word.
   chars = text.char_list().filter(c => not is_combining(c) and c is not '[' | ']')
   gaps = chars.split_where(c => unicode.is_letter(c))
   gaps.size > 2 and gaps[1..gaps.size - 1].any(gap => {
@@ -29,6 +29,9 @@ fn runs_words_together(text: Str) -> Bool {
   })
 }
 
+// Any script's marks stay with their letter, or नहीं,pas would seem to have more than a comma
+// between its letters. So this is wider than spelling's `is_accent`, which has only those that may
+// slip.
 fn is_combining(c: Char) -> Bool { unicode.category(c) is :nonspacing_mark | :spacing_mark }
 
 fn parse_phrase(text: Str) -> Phrase {

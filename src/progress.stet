@@ -20,7 +20,7 @@ pub spec fn is_learned_by_new_marks(attempts: [Remarked], card: Str, streak: Int
   own.size >= streak and every i in own.size - streak..own.size { own[i].mark.verdict != :wrong }
 }
 
-pub spec fn is_listed(standings: [Standing], card: Str) -> Bool {
+pub spec fn has_card(standings: [Standing], card: Str) -> Bool {
   any standing in standings { standing.card == card }
 }
 
@@ -33,13 +33,13 @@ spec fn has_no_repeats(standings: [Standing]) -> Bool {
 // The attempts are oldest first.
 pub fn changes(attempts: [Remarked], streak: Streak) -> Changes {
   claim every card: Text {
-    is_listed(result.wrongly_learned, card)
+    has_card(result.wrongly_learned, card)
       == (is_learned_by_old_marks(attempts, card, streak)
         and not is_learned_by_new_marks(attempts, card, streak))
   }
 
   claim every card: Text {
-    is_listed(result.learned_after_all, card)
+    has_card(result.learned_after_all, card)
       == (is_learned_by_new_marks(attempts, card, streak)
         and not is_learned_by_old_marks(attempts, card, streak))
   }

@@ -4,16 +4,16 @@ import ./deck { Deck }
 import ./history { Attempt, History, Remarked }
 import ./marking { Verdict }
 import ./mix_ups
-import ./progress { Standing, Streak, is_learned_by_new_marks, is_learned_by_old_marks, is_listed }
+import ./progress { Standing, Streak, is_learned_by_new_marks, is_learned_by_old_marks, has_card }
 import ./wording
 
 // What matters most comes last, where it's still on the screen.
 pub fn comparison(deck: Deck, history: History, streak: Streak, has_forms: Bool) -> Text {
   // The section of wrongly learned cards is made once, and from just the right ones.
   claim wrongly_learned.calls.size == 1
-  claim before wrongly_learned(_, listed) {
+  claim before wrongly_learned(_, reported) {
     every card: Text {
-      is_listed(listed, card)
+      has_card(reported, card)
         == (is_learned_by_old_marks(history.remarked, card, streak)
           and not is_learned_by_new_marks(history.remarked, card, streak))
     }

@@ -140,7 +140,7 @@ fn Typist.type_out(self, word: Entry, typing: Typing) -> Text {
       if slips.is_empty() { "{text} " } else { "{one_of(slips, n)} " }
     }
     :edited(n) => "{one_of(@edits(text), n)} "
-    :lacking_accents(n) => "{one_of(@model.barer_words(text) + [text], n)} "
+    :lacking_accents(n) => "{one_of(@model.lacking_accents(text) + [text], n)} "
     :no_space => text
     :left_out => ""
     :instead(pick) => "{pick.among(@words).text()} "

@@ -91,20 +91,20 @@ pub fn is_one_edit(meant: Str, typed: Str) -> Bool {
   single_edit(meant.char_list(), typed.char_list()) is not none
 }
 
-pub spec fn is_slip(keyboard: Keyboard, meant: Str, typed: Str, is_listed: Bool) -> Bool {
+pub spec fn is_slip(keyboard: Keyboard, meant: Str, typed: Str, is_listed_form: Bool) -> Bool {
   lacks_accents(keyboard, meant, typed)
-    or is_one_edit_slip(keyboard, meant.char_list(), typed.char_list(), is_listed)
+    or is_one_edit_slip(keyboard, meant.char_list(), typed.char_list(), is_listed_form)
 }
 
 spec fn is_one_edit_slip(
   keyboard: Keyboard,
   meant: [Char],
   typed: [Char],
-  is_listed: Bool,
+  is_listed_form: Bool,
 ) -> Bool {
   any change: Edit {
     is_slip_by(keyboard, meant, change, typed)
-      and (is_listed
+      and (is_listed_form
         or meant.count(c => unicode.is_letter(c)) >= 4
         or (change is :dropped(at) and is_inner_apostrophe(meant, at)))
   }
@@ -150,12 +150,12 @@ spec fn is_accent_on_key(keyboard: Keyboard, word: [Char], at: Int) -> Bool {
   }
 }
 
-// If the meant word `is_listed` among the forms, it may have a slip however short it is.
+// A meant word that's in the list of forms may have a slip however short it is.
 pub fn find_slip(
   keyboard: Keyboard,
   meant_word: Str,
   typed_word: Str,
-  is_listed: Bool = false,
+  is_listed_form: Bool = false,
 ) -> Slip? {
   claim if result is not none {
     is_one_edit(meant_word, typed_word) or lacks_accents(keyboard, meant_word, typed_word)
@@ -165,7 +165,7 @@ pub fn find_slip(
   claim if lacks_accents(keyboard, meant_word, typed_word) { result == :accent }
 
   // It finds every slip that README.md lists, wherever in the word it is, and nothing else.
-  claim (result is not none) == is_slip(keyboard, meant_word, typed_word, is_listed)
+  claim (result is not none) == is_slip(keyboard, meant_word, typed_word, is_listed_form)
 
   if lacks_accents(keyboard, meant_word, typed_word) { return :accent }
 
@@ -173,7 +173,7 @@ pub fn find_slip(
   typed = typed_word.char_list()
   change = try single_edit(meant, typed)
   if change is :dropped(at) and has_inner_apostrophe_at(meant, at) { return :dropped_letter }
-  if not is_listed and letter_count(meant) < min_word_letters { return none }
+  if not is_listed_form and letter_count(meant) < min_word_letters { return none }
 
   match change {
     :dropped(at) if has_accent_at(keyboard, meant, at) => :accent

@@ -5,7 +5,8 @@ import unicode
 pub fn letter_count(word: [Char]) -> Size { word.count(c => unicode.is_letter(c)) }
 
 // Normalizing joins an accent to its letter only if Unicode has one character for the pair. Others,
-// such as the stress mark in соба́ка, stay characters of their own.
+// such as the stress mark in соба́ка, stay characters of their own. This is narrower than notation's
+// `is_combining`, since a mark such as a Hindi vowel sign spells a sound, and isn't an accent.
 pub fn is_accent(c: Char) -> Bool { c is '\u{300}'..='\u{36f}' }
 
 // Returns each place where the word can be cut without parting a letter from its accents, in bytes.
