@@ -5,6 +5,7 @@ import ./answer { Word }
 import ./deck { Deck, lacks_accents_of_deck_word, is_in_deck, is_part_in_deck }
 import ./forms { MixUp, lacks_accents_of_mix_up, is_mix_up }
 import ./keyboard { Keyboard }
+import ./question { Question }
 import ./slips { Slip, find_slip, is_one_edit, is_slip }
 import ./spelling { has_part, letter_bounds, parts }
 
@@ -28,15 +29,10 @@ pub spec fn respects_ending(word: Word, typed: Str) -> Bool {
 }
 
 // It respects the meant word's ending, wherever on the card that's protected.
-spec fn respects_own_ending(
-  card_words: [Word],
-  keyboard: Keyboard,
-  typed: Str,
-  meant: Str,
-) -> Bool {
-  every word in card_words {
+spec fn respects_own_ending(question: Question, typed: Str, meant: Str) -> Bool {
+  every word in question.words {
     if word.text == meant {
-      respects_ending(word, typed) and not has_stem_and_other_ending(keyboard, word, typed)
+      respects_ending(word, typed) and not has_stem_and_other_ending(question.keyboard, word, typed)
     }
   }
 }
@@ -60,25 +56,26 @@ spec fn end_in_two_forms(deck: Deck, typed: Str, meant: Str) -> Bool {
 
 // It's another word or form with accents left off. If it's also the meant word with accents left
 // off, that counts only if the other form was typed in full.
-spec fn lacks_accents_of_another(deck: Deck, keyboard: Keyboard, typed: Str, meant: Str) -> Bool {
-  if lacks_accents(keyboard, meant, typed) {
-    end_in_two_forms(deck, typed, meant)
+spec fn lacks_accents_of_another(question: Question, typed: Str, meant: Str) -> Bool {
+  if lacks_accents(question.keyboard, meant, typed) {
+    end_in_two_forms(question.deck, typed, meant)
   } else {
-    lacks_accents_of_deck_word(deck, keyboard, typed)
-      or lacks_accents_of_mix_up(deck.forms, keyboard, typed, meant)
+    lacks_accents_of_deck_word(question.deck, question.keyboard, typed)
+      or lacks_accents_of_mix_up(question.deck.forms, question.keyboard, typed, meant)
   }
 }
 
 // It's a listed whole word, or a mix-up of some word on the card.
-pub spec fn is_another_form(deck: Deck, card_words: [Word], typed: Str) -> Bool {
-  deck.forms.has_word(typed) or any word in card_words { is_mix_up(deck.forms, typed, word.text) }
+pub spec fn is_another_form(question: Question, typed: Str) -> Bool {
+  question.deck.forms.has_word(typed)
+    or any word in question.words { is_mix_up(question.deck.forms, typed, word.text) }
 }
 
 // What has to be true of a mistyped word before it's let off, whatever it was lined up with.
-pub spec fn is_excusable(deck: Deck, card_words: [Word], typed: Str) -> Bool {
+pub spec fn is_excusable(question: Question, typed: Str) -> Bool {
   typed.size <= Size.max_items()
-    and not is_in_deck(deck, typed)
-    and not is_another_form(deck, card_words, typed)
+    and not is_in_deck(question.deck, typed)
+    and not is_another_form(question, typed)
 }
 
 // No word of the deck has come in as a part of the typed one, unless it was meant.
@@ -90,20 +87,20 @@ pub spec fn adds_no_deck_part(deck: Deck, typed: Str, meant: [Str]) -> Bool {
   }
 }
 
-pub spec fn is_harmless(deck: Deck, card_words: [Word], keyboard: Keyboard, step: Step) -> Bool {
+pub spec fn is_harmless(question: Question, step: Step) -> Bool {
   match step {
     :paired(typed, meant) => {
       typed == meant
-        or ((is_one_edit(meant, typed) or lacks_accents(keyboard, meant, typed))
-          and respects_own_ending(card_words, keyboard, typed, meant)
-          and is_excusable(deck, card_words, typed)
-          and adds_no_deck_part(deck, typed, [meant]))
+        or ((is_one_edit(meant, typed) or lacks_accents(question.keyboard, meant, typed))
+          and respects_own_ending(question, typed, meant)
+          and is_excusable(question, typed)
+          and adds_no_deck_part(question.deck, typed, [meant]))
     }
     :joined(first, second) => {
-      is_excusable(deck, card_words, first + second)
-        and adds_no_deck_part(deck, first + second, [first, second])
-        and not spoils(card_words, first + second, first)
-        and not spoils(card_words, first + second, second)
+      is_excusable(question, first + second)
+        and adds_no_deck_part(question.deck, first + second, [first, second])
+        and not spoils(question.words, first + second, first)
+        and not spoils(question.words, first + second, second)
     }
     :missing(_) | :extra(_) => false
   }
@@ -111,79 +108,72 @@ pub spec fn is_harmless(deck: Deck, card_words: [Word], keyboard: Keyboard, step
 
 // The word is right, or the thumb slipped and didn't spoil an ending, or make a deck's word or
 // another form.
-pub spec fn is_at_most_a_slip(
-  deck: Deck,
-  card_words: [Word],
-  keyboard: Keyboard,
-  typed: Str,
-  meant: Str,
-) -> Bool {
+pub spec fn is_at_most_a_slip(question: Question, typed: Str, meant: Str) -> Bool {
   opaque
   typed == meant
-    or (is_slip(keyboard, meant, typed, deck.forms.has_word(meant))
-      and respects_own_ending(card_words, keyboard, typed, meant)
-      and not is_mix_up(deck.forms, typed, meant)
-      and not lacks_accents_of_another(deck, keyboard, typed, meant)
-      and is_excusable(deck, card_words, typed)
-      and adds_no_deck_part(deck, typed, [meant]))
+    or (is_slip(question.keyboard, meant, typed, question.deck.forms.has_word(meant))
+      and respects_own_ending(question, typed, meant)
+      and not is_mix_up(question.deck.forms, typed, meant)
+      and not lacks_accents_of_another(question, typed, meant)
+      and is_excusable(question, typed)
+      and adds_no_deck_part(question.deck, typed, [meant]))
 }
 
 // `card_words` is every word of the card that's being answered. The step `spoils_rival` if it
 // spoils the ending of another word, which the card allows in its place.
-pub fn judge(
-  deck: Deck,
-  card_words: [Word],
-  keyboard: Keyboard,
-  step: Step,
-  spoils_rival: Bool,
-) -> Finding {
-  claim if result is not :mistake(_) { is_harmless(deck, card_words, keyboard, step) }
+pub fn judge(question: Question, step: Step, spoils_rival: Bool) -> Finding {
+  claim if result is not :mistake(_) { is_harmless(question, step) }
   claim if step is :paired(typed, meant) {
     (result is not :mistake(_))
-      == (is_at_most_a_slip(deck, card_words, keyboard, typed, meant)
-        and (typed == meant or not spoils_rival))
+      == (is_at_most_a_slip(question, typed, meant) and (typed == meant or not spoils_rival))
   }
 
   claim if step is :joined(_, _) and spoils_rival { result is :mistake(_) }
 
   // Accents left off never pass unmentioned, or as another kind of slip.
-  claim if step is :paired(typed, meant) and lacks_accents(keyboard, meant, typed) {
+  claim if step is :paired(typed, meant) and lacks_accents(question.keyboard, meant, typed) {
     result is :slip(:accent) | :mistake(_)
   }
 
   // A mix-up is always given as the reason, and nothing else is called one.
   claim (result is :mistake(:mix_up(_)))
-    == (step is :paired(typed, meant) and is_mix_up(deck.forms, typed, meant))
+    == (step is :paired(typed, meant) and is_mix_up(question.deck.forms, typed, meant))
 
   match step {
     :paired(typed, meant) if typed == meant => :right
-    :paired(typed, meant) if deck.forms.mix_up(typed, meant) is some(mix_up) => {
+    :paired(typed, meant) if question.deck.forms.mix_up(typed, meant) is some(mix_up) => {
       :mistake(:mix_up(Frozen.of(mix_up)))
     }
     :paired(typed, meant)
-        if card_words.any(
-          word => word.text == meant and has_stem_and_other_ending(keyboard, word, typed)
+        if question.words.any(
+          word => word.text == meant and has_stem_and_other_ending(question.keyboard, word, typed)
         ) => {
       :mistake(:wrong_ending)
     }
-    :paired(typed, meant) => match find_slip(keyboard, meant, typed, deck.forms.has_word(meant)) {
+    :paired(typed, meant) => match find_slip(
+      question.keyboard,
+      meant,
+      typed,
+      question.deck.forms.has_word(meant),
+    ) {
       some(_) if spoils_rival => :mistake(:wrong_ending)
-      some(_) if card_words.any(word => word.text == meant and differs_in_ending(word, typed)) => {
+      some(_)
+          if question.words.any(word => word.text == meant and differs_in_ending(word, typed)) => {
         :mistake(:wrong_ending)
       }
-      some(_) if objection(deck, card_words, typed, [meant]) is some(finding) => finding
-      some(_) if mistake_lacking_accents(deck, keyboard, typed, meant) is some(mistake) =>
+      some(_) if objection(question, typed, [meant]) is some(finding) => finding
+      some(_) if mistake_lacking_accents(question, typed, meant) is some(mistake) =>
         :mistake(mistake)
       some(slip) => :slip(slip)
-      none => :mistake(name_mistake(deck, card_words, typed, meant))
+      none => :mistake(name_mistake(question, typed, meant))
     }
     :joined(first, second) => {
-      spoiled = spoiled_words(card_words, first + second)
+      spoiled = spoiled_words(question.words, first + second)
       if spoils_rival or spoiled.has(first) or spoiled.has(second) {
         return :mistake(:wrong_ending)
       }
 
-      objection(deck, card_words, first + second, [first, second]) else :missing_space
+      objection(question, first + second, [first, second]) else :missing_space
     }
     :missing(_) => :mistake(:missing_word)
     :extra(_) => :mistake(:extra_word)
@@ -191,28 +181,35 @@ pub fn judge(
 }
 
 // Returns why this word can't be let off, however much it looks like a slip.
-fn objection(deck: Deck, card_words: [Word], typed: Str, meant: [Str]) -> Finding? {
+fn objection(question: Question, typed: Str, meant: [Str]) -> Finding? {
   claim (result is none)
-    == (is_excusable(deck, card_words, typed) and adds_no_deck_part(deck, typed, meant))
+    == (is_excusable(question, typed) and adds_no_deck_part(question.deck, typed, meant))
 
-  if source_card(deck, typed, meant) is some(card) { return :mistake(:other_word(card)) }
+  if source_card(question.deck, typed, meant) is some(card) { return :mistake(:other_word(card)) }
 
-  is_barred = deck.forms.has_word(typed)
-    or card_words.any(word => deck.forms.best_fit(typed, word.text) is not none)
+  is_barred = question.deck.forms.has_word(typed)
+    or question.words.any(word => question.deck.forms.best_fit(typed, word.text) is not none)
   if is_barred { :mistake(:wrong_form) } else { none }
 }
 
 // Returns the mistake that a slip would have been, if its accents had been typed.
-fn mistake_lacking_accents(deck: Deck, keyboard: Keyboard, typed: Str, meant: Str) -> Mistake? {
-  claim (result is not none) == lacks_accents_of_another(deck, keyboard, typed, meant)
+fn mistake_lacking_accents(question: Question, typed: Str, meant: Str) -> Mistake? {
+  claim (result is not none) == lacks_accents_of_another(question, typed, meant)
   claim result is none | some(:other_word(_) | :wrong_form)
 
-  if lacks_accents(keyboard, meant, typed) {
-    return if changes_form(deck, typed, meant) { :wrong_form } else { none }
+  if lacks_accents(question.keyboard, meant, typed) {
+    return if changes_form(question.deck, typed, meant) { :wrong_form } else { none }
   }
 
-  if deck.card_with_accented(keyboard, typed) is some(card) { return :other_word(card) }
-  if deck.forms.is_mix_up_lacking_accents(keyboard, typed, meant) { :wrong_form } else { none }
+  if question.deck.card_with_accented(question.keyboard, typed) is some(card) {
+    return :other_word(card)
+  }
+
+  if question.deck.forms.is_mix_up_lacking_accents(question.keyboard, typed, meant) {
+    :wrong_form
+  } else {
+    none
+  }
 }
 
 // Returns the first card that has the typed word, or else the first of its parts that wasn't meant.
@@ -265,7 +262,11 @@ fn changes_form(deck: Deck, typed: Str, meant: Str) -> Bool {
 }
 
 // Chooses the most helpful name for a difference that's already known to be a mistake.
-fn name_mistake(deck: Deck, card_words: [Word], typed: Str, meant: Str) -> Mistake {
-  if card_words.any(word => word.text == typed) { return :wrong_word }
-  if source_card(deck, typed, [meant]) is some(card) { :other_word(card) } else { :wrong_word }
+fn name_mistake(question: Question, typed: Str, meant: Str) -> Mistake {
+  if question.words.any(word => word.text == typed) { return :wrong_word }
+  if source_card(question.deck, typed, [meant]) is some(card) {
+    :other_word(card)
+  } else {
+    :wrong_word
+  }
 }

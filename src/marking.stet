@@ -6,6 +6,7 @@ import ./deck { Deck, is_in_deck, is_part_in_deck }
 import ./forms { are_forms_of, two_forms_are_a_mix_up }
 import ./judging { Finding, is_at_most_a_slip, is_excusable, is_harmless, judge }
 import ./keyboard { Keyboard }
+import ./question { Question }
 import ./rivals {
   are_at_most_slips, barred_words, has_only_slips, line_up_without_rivals, spoils_rival,
   steps_spare_rivals,
@@ -23,6 +24,8 @@ pub data Note { step: Step, finding: Finding }
 pub data Mark { verdict: Verdict, notes: List<Note> }
 
 pub fn mark(deck: Deck, answer: Answer, keyboard: Keyboard, typed: [Text]) -> Mark {
+  spec asked = Question(deck, answer, keyboard)
+
   // Everything that the card allows is correct, and nothing else is.
   claim (result.verdict == :correct) == is_allowed(answer, typed)
 
@@ -30,21 +33,19 @@ pub fn mark(deck: Deck, answer: Answer, keyboard: Keyboard, typed: [Text]) -> Ma
   claim if result.verdict == :typo {
     result.notes.flat_map(note => note.step.typed_words()) == typed
       and is_allowed(answer, result.notes.flat_map(note => note.step.meant_words()))
-      and every note in result.notes { is_harmless(deck, answer.words(), keyboard, note.step) }
+      and every note in result.notes { is_harmless(asked, note.step) }
   }
 
   // And each word that differs is a slip on this keyboard.
   claim if result.verdict == :typo {
     every note in result.notes {
-      if note.step is :paired(word, meant) {
-        is_at_most_a_slip(deck, answer.words(), keyboard, word, meant)
-      }
+      if note.step is :paired(word, meant) { is_at_most_a_slip(asked, word, meant) }
     }
   }
 
   // Nor does it spoil the ending of any word that could stand in its place.
   claim if result.verdict == :typo {
-    steps_spare_rivals(answer, result.notes.map(note => note.step))
+    steps_spare_rivals(asked, result.notes.map(note => note.step))
   }
 
   // A missing space is let off only if it's the answer's one fault.
@@ -52,57 +53,50 @@ pub fn mark(deck: Deck, answer: Answer, keyboard: Keyboard, typed: [Text]) -> Ma
 
   // Nobody is failed for slips alone, whichever of the allowed answers they meant.
   claim every meant: List<Text> {
-    if has_only_slips(deck, answer, keyboard, typed, meant) { result.verdict != :wrong }
+    if has_only_slips(asked, typed, meant) { result.verdict != :wrong }
   }
 
   if answer.allows(typed) { return Mark { verdict: :correct, notes: [] } }
 
-  closest = line_up(deck, answer, keyboard, typed, barred: [])
-  closest_mark = mark_steps(deck, answer, keyboard, typed, closest)
+  question = Question(deck, answer, keyboard)
+  closest = line_up(question, typed, barred: [])
+  closest_mark = mark_steps(question, typed, closest)
   if closest_mark.verdict == :typo { return closest_mark }
 
   // Rivals that rule out the closest answer may not fit into another that's just as close.
-  barred = barred_words(answer, closest)
-  if not barred.is_empty()
-      and line_up_without_rivals(deck, answer, keyboard, typed) is some(steps) {
-    return mark_steps(deck, answer, keyboard, typed, steps)
+  barred = barred_words(question, closest)
+  if not barred.is_empty() and line_up_without_rivals(question, typed) is some(steps) {
+    return mark_steps(question, typed, steps)
   }
 
   for steps in alignment.with_space_restored(answer, typed) {
-    respaced = mark_steps(deck, answer, keyboard, typed, steps)
+    respaced = mark_steps(question, typed, steps)
     if respaced.verdict == :typo { return respaced }
   }
 
   if barred.is_empty() { return closest_mark }
 
   // Those words were lined up as slips, so another answer may explain them better.
-  mark_steps(deck, answer, keyboard, typed, line_up(deck, answer, keyboard, typed, barred))
+  mark_steps(question, typed, line_up(question, typed, barred))
 }
 
 // This judges a word at a time, so it can't see rivals. The `barred` words are taken to spoil one.
-fn line_up(
-  deck: Deck,
-  answer: Answer,
-  keyboard: Keyboard,
-  typed: [Text],
-  barred: [Text],
-) -> List<Step> {
+fn line_up(question: Question, typed: [Text], barred: [Text]) -> List<Step> {
   claim every step in result { step is not :joined(_, _) }
   claim every meant: List<Text> {
-    if barred.is_empty() and has_only_slips(deck, answer, keyboard, typed, meant) {
-      are_at_most_slips(deck, answer, keyboard, result)
+    if barred.is_empty() and has_only_slips(question, typed, meant) {
+      are_at_most_slips(question, result)
     }
   }
 
-  words = answer.words()
   alignment.closest(
-    answer,
+    question.answer,
     typed,
     step => {
       is_barred = step is :paired(word, _) and barred.has(word)
-      cost(keyboard, step, judge(deck, words, keyboard, step, is_barred))
+      cost(question.keyboard, step, judge(question, step, is_barred))
     },
-    (word, meant) => rank(deck, word, meant),
+    (word, meant) => rank(question.deck, word, meant),
   )
 }
 
@@ -131,41 +125,29 @@ fn rank(deck: Deck, typed: Str, meant: Str) -> Rank {
 }
 
 // Marks an answer that isn't correct, by steps that a search proposed. The search isn't trusted.
-fn mark_steps(
-  deck: Deck,
-  answer: Answer,
-  keyboard: Keyboard,
-  typed: [Text],
-  steps: [Step],
-) -> Mark {
+fn mark_steps(question: Question, typed: [Text], steps: [Step]) -> Mark {
   claim result.verdict != :correct and result.notes.map(note => note.step) == steps
   claim result.notes.flat_map(note => note.step.typed_words()) == typed
-  claim is_allowed(answer, result.notes.flat_map(note => note.step.meant_words()))
-  claim if result.verdict == :typo { steps_spare_rivals(answer, steps) }
+  claim is_allowed(question.answer, result.notes.flat_map(note => note.step.meant_words()))
+  claim if result.verdict == :typo { steps_spare_rivals(question, steps) }
   claim if result.verdict == :typo {
     every note in result.notes {
-      is_harmless(deck, answer.words(), keyboard, note.step)
-        and if note.step is :paired(word, meant) {
-          is_at_most_a_slip(deck, answer.words(), keyboard, word, meant)
-        }
+      is_harmless(question, note.step)
+        and if note.step is :paired(word, meant) { is_at_most_a_slip(question, word, meant) }
     }
   }
 
-  claim if are_at_most_slips(deck, answer, keyboard, steps) and steps_spare_rivals(answer, steps) {
+  claim if are_at_most_slips(question, steps) and steps_spare_rivals(question, steps) {
     result.verdict == :typo
   }
 
-  words = answer.words()
   notes = List.filled_by(steps.size, at => {
     step = steps[at]
-    Note {
-      step,
-      finding: judge(deck, words, keyboard, step, spoils_rival(answer, words, steps, at)),
-    }
+    Note { step, finding: judge(question, step, spoils_rival(question, steps, at)) }
   })
 
   is_alignment = notes.flat_map(note => note.step.typed_words()) == typed
-    and answer.allows(notes.flat_map(note => note.step.meant_words()))
+    and question.answer.allows(notes.flat_map(note => note.step.meant_words()))
   if not is_alignment {
     panic("the steps don't lead from the typed answer to an allowed one")
   }
@@ -180,13 +162,13 @@ fn mark_steps(
 pub proof fn a_typo_does_no_harm(deck: Deck, answer: Answer, keyboard: Keyboard, typed: [Text]) {
   require mark(deck, answer, keyboard, typed).verdict == :typo
 
+  spec question = Question(deck, answer, keyboard)
+
   // It isn't the answer to any card.
   claim every _, card in deck.cards { not is_allowed(card.answer, typed) }
 
   // It has no word that's from another card, or is another form.
-  claim every word in typed {
-    is_on_card(answer, word) or is_excusable(deck, answer.words(), word)
-  }
+  claim every word in typed { is_on_card(answer, word) or is_excusable(question, word) }
 
   // Nor has an apostrophe hidden one: a part of a deck's word is there only if this card has it.
   claim every word in typed {
@@ -198,7 +180,7 @@ pub proof fn a_typo_does_no_harm(deck: Deck, answer: Answer, keyboard: Keyboard,
   }
 
   notes = mark(deck, answer, keyboard, typed).notes
-  harmless_changes_are_excusable(deck, answer.words(), keyboard, notes)
+  harmless_changes_are_excusable(question, notes)
   allowed_words_are_on_card(answer, notes.flat_map(note => note.step.meant_words()))
 
   // Some word was changed, so it isn't in the deck, and no card's answer has such a word.
@@ -247,29 +229,24 @@ pub proof fn a_typo_lacks_only_its_own_accents(
   }
 }
 
-proof fn harmless_changes_are_excusable(
-  deck: Deck,
-  words: [Word],
-  keyboard: Keyboard,
-  notes: [Note],
-) {
-  require every note in notes { is_harmless(deck, words, keyboard, note.step) }
+proof fn harmless_changes_are_excusable(question: Question, notes: [Note]) {
+  require every note in notes { is_harmless(question, note.step) }
 
   spec typed = notes.flat_map(note => note.step.typed_words())
   spec meant = notes.flat_map(note => note.step.meant_words())
-  claim every word in typed { meant.has(word) or is_excusable(deck, words, word) }
+  claim every word in typed { meant.has(word) or is_excusable(question, word) }
   claim every word in typed {
     every part: Text {
-      if has_part(word, part) and is_part_in_deck(deck, part) {
+      if has_part(word, part) and is_part_in_deck(question.deck, part) {
         any own in meant { has_part(own, part) }
       }
     }
   }
 
-  claim typed == meant or any word in typed { not is_in_deck(deck, word) }
+  claim typed == meant or any word in typed { not is_in_deck(question.deck, word) }
 
   last = notes.last() else return
   earlier = notes[..notes.size - 1]
-  harmless_changes_are_excusable(deck, words, keyboard, earlier)
+  harmless_changes_are_excusable(question, earlier)
   prove typed == earlier.flat_map(note => note.step.typed_words()) + last.step.typed_words()
 }

@@ -4,22 +4,24 @@ import ./alignment { Step }
 import ./answer { Answer, Word, allowed_words_are_on_card, is_allowed }
 import ./deck { Deck }
 import ./judging { is_at_most_a_slip, judge, spoiled_words, spoils }
-import ./keyboard { Keyboard }
+import ./question { Question }
 import ./readings { Guess, is_reading, replaced }
 
 part proofs/rivals
 
 // The typed word spoils the ending of no word that the card allows between these.
-spec fn spares_rivals(answer: Answer, before: [Text], typed: Str, after: [Text]) -> Bool {
+spec fn spares_rivals(question: Question, before: [Text], typed: Str, after: [Text]) -> Bool {
   every rival: Text {
-    if spoils(answer.words(), typed, rival) { not is_allowed(answer, before + [rival] + after) }
+    if spoils(question.words, typed, rival) {
+      not is_allowed(question.answer, before + [rival] + after)
+    }
   }
 }
 
-spec fn step_spares_rivals(answer: Answer, steps: [Step], at: Int) -> Bool {
+spec fn step_spares_rivals(question: Question, steps: [Step], at: Int) -> Bool {
   if steps[at].mistyped_word() is some(typed) {
     spares_rivals(
-      answer,
+      question,
       steps[..at].flat_map(step => step.meant_words()),
       typed,
       steps[at + 1..].flat_map(step => step.meant_words()),
@@ -27,94 +29,80 @@ spec fn step_spares_rivals(answer: Answer, steps: [Step], at: Int) -> Bool {
   }
 }
 
-pub spec fn steps_spare_rivals(answer: Answer, steps: [Step]) -> Bool {
-  every at in 0..steps.size { step_spares_rivals(answer, steps, at) }
+pub spec fn steps_spare_rivals(question: Question, steps: [Step]) -> Bool {
+  every at in 0..steps.size { step_spares_rivals(question, steps, at) }
 }
 
-pub spec fn has_only_slips(
-  deck: Deck,
-  answer: Answer,
-  keyboard: Keyboard,
-  typed: [Text],
-  meant: [Text],
-) -> Bool {
-  is_allowed(answer, meant) and meant.size == typed.size and every i in 0..typed.size {
-    is_at_most_a_slip(deck, answer.words(), keyboard, typed[i], meant[i])
-      and (typed[i] == meant[i] or spares_rivals(answer, meant[..i], typed[i], meant[i + 1..]))
+pub spec fn has_only_slips(question: Question, typed: [Text], meant: [Text]) -> Bool {
+  is_allowed(question.answer, meant) and meant.size == typed.size and every i in 0..typed.size {
+    is_at_most_a_slip(question, typed[i], meant[i])
+      and (typed[i] == meant[i] or spares_rivals(question, meant[..i], typed[i], meant[i + 1..]))
   }
 }
 
-pub fn spoils_rival(answer: Answer, words: [Word], steps: [Step], at: Size) -> Bool {
-  proved require words == answer.words()
+pub fn spoils_rival(question: Question, steps: [Step], at: Size) -> Bool {
   require at < steps.size
-  claim result == not step_spares_rivals(answer, steps, at)
+  claim result == not step_spares_rivals(question, steps, at)
 
   typed = steps[at].mistyped_word() else return false
-  spoiled_words(words, typed).any(rival => {
+  spoiled_words(question.words, typed).any(rival => {
     before = steps[..at].flat_map(step => step.meant_words())
     after = steps[at + 1..].flat_map(step => step.meant_words())
-    answer.allows(before + [rival] + after)
+    question.answer.allows(before + [rival] + after)
   })
 }
 
 // Returns the typed words that spoil a rival.
-pub fn barred_words(answer: Answer, steps: [Step]) -> List<Text> {
-  claim if result.is_empty() { steps_spare_rivals(answer, steps) }
+pub fn barred_words(question: Question, steps: [Step]) -> List<Text> {
+  claim if result.is_empty() { steps_spare_rivals(question, steps) }
 
-  words = answer.words()
   var barred = List<Text>()
   for at, step in steps {
-    if spoils_rival(answer, words, steps, at) { barred += step.typed_words() }
+    if spoils_rival(question, steps, at) { barred += step.typed_words() }
   }
 
   barred
 }
 
 // Looks for steps that are all right or slips, and of which none spoils a rival.
-pub fn line_up_without_rivals(
-  deck: Deck,
-  answer: Answer,
-  keyboard: Keyboard,
-  typed: [Text],
-) -> List<Step>? {
+pub fn line_up_without_rivals(question: Question, typed: [Text]) -> List<Step>? {
   claim if result is some(steps) {
-    are_at_most_slips(deck, answer, keyboard, steps) and steps_spare_rivals(answer, steps)
+    are_at_most_slips(question, steps) and steps_spare_rivals(question, steps)
   }
 
   claim every meant: List<Text> {
-    if has_only_slips(deck, answer, keyboard, typed, meant) { result is not none }
+    if has_only_slips(question, typed, meant) { result is not none }
   }
 
-  words = answer.words()
-  guesses = typed.map(word => guess(deck, words, keyboard, word))
+  guesses = typed.map(word => guess(question, word))
   prove every each: List<Text> {
-    has_only_slips(deck, answer, keyboard, typed, each) == is_reading(answer, guesses, each)
+    has_only_slips(question, typed, each) == is_reading(question.answer, guesses, each)
   } by {
-    readings_have_only_slips(deck, answer, keyboard, typed, words, guesses, each)
+    readings_have_only_slips(question, typed, guesses, each)
   }
 
-  pair_up(typed, try readings.find(answer, guesses))
+  pair_up(typed, try readings.find(question.answer, guesses))
 }
 
-fn guess(deck: Deck, card_words: [Word], keyboard: Keyboard, typed: Text) -> Guess {
-  claim is_guess(deck, card_words, keyboard, typed, result)
+fn guess(question: Question, typed: Text) -> Guess {
+  claim is_guess(question, typed, result)
 
   var words = List<Text>()
-  for done, word in card_words {
-    invariant every meant in words { is_at_most_a_slip(deck, card_words, keyboard, typed, meant) }
+  for done, word in question.words {
+    invariant every meant in words { is_at_most_a_slip(question, typed, meant) }
     invariant every meant in words {
-      any each in card_words { each.text == meant }
+      any each in question.words { each.text == meant }
     }
 
-    invariant every each in card_words[..done] {
-      if is_at_most_a_slip(deck, card_words, keyboard, typed, each.text) { words.has(each.text) }
+    invariant every each in question.words[..done] {
+      if is_at_most_a_slip(question, typed, each.text) { words.has(each.text) }
     }
 
-    finding = judge(deck, card_words, keyboard, :paired(typed, word.text), spoils_rival: false)
+    finding = judge(question, :paired(typed, word.text), spoils_rival: false)
     if finding is not :mistake(_) { words.push_unique(word.text) }
   }
 
-  Guess { typed, words, rivals: spoiled_words(card_words, typed) }
+  Guess { typed, words, rivals: spoiled_words(question.words, typed) }
 }
 
 fn pair_up(typed: [Text], meant: [Text]) -> List<Step> {

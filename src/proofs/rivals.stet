@@ -2,61 +2,47 @@
 part of rivals
 
 // No step is a mistake, rivals aside. `returns` spares callers a proof that `judge` never panics.
-pub spec fn are_at_most_slips(
-  deck: Deck,
-  answer: Answer,
-  keyboard: Keyboard,
-  steps: [Step],
-) -> Bool {
+pub spec fn are_at_most_slips(question: Question, steps: [Step]) -> Bool {
   every step in steps {
-    if judge(deck, answer.words(), keyboard, step, spoils_rival: false) returns finding {
-      finding is not :mistake(_)
-    }
+    if judge(question, step, spoils_rival: false) returns finding { finding is not :mistake(_) }
   }
 }
 
-spec fn is_guess(
-  deck: Deck,
-  card_words: [Word],
-  keyboard: Keyboard,
-  typed: Text,
-  guessed: Guess,
-) -> Bool {
+spec fn is_guess(question: Question, typed: Text, guessed: Guess) -> Bool {
   guessed.typed == typed
     and (every rival: Text {
-      guessed.rivals.has(rival) == spoils(card_words, typed, rival)
+      guessed.rivals.has(rival) == spoils(question.words, typed, rival)
     })
     and every meant: Text {
       guessed.words.has(meant)
-        == ((any word in card_words { word.text == meant })
-          and is_at_most_a_slip(deck, card_words, keyboard, typed, meant))
+        == ((any word in question.words { word.text == meant })
+          and is_at_most_a_slip(question, typed, meant))
     }
 }
 
 proof fn readings_have_only_slips(
-  deck: Deck,
-  answer: Answer,
-  keyboard: Keyboard,
+  question: Question,
   typed: [Text],
-  card_words: [Word],
   guesses: [Guess],
   meant: List<Text>,
 ) {
-  require card_words == answer.words() and guesses.size == typed.size
-  require every at in 0..typed.size { is_guess(deck, card_words, keyboard, typed[at], guesses[at]) }
+  require guesses.size == typed.size
+  require every at in 0..typed.size { is_guess(question, typed[at], guesses[at]) }
 
-  claim has_only_slips(deck, answer, keyboard, typed, meant) == is_reading(answer, guesses, meant)
+  claim has_only_slips(question, typed, meant) == is_reading(question.answer, guesses, meant)
 
-  if not is_allowed(answer, meant) or meant.size != typed.size { return }
+  if not is_allowed(question.answer, meant) or meant.size != typed.size { return }
 
-  allowed_words_are_on_card(answer, meant)
+  allowed_words_are_on_card(question.answer, meant)
   prove every text in meant {
-    any word in card_words { word.text == text }
+    any word in question.words { word.text == text }
   }
 
   prove every at in 0..meant.size {
-    spares_rivals(answer, meant[..at], typed[at], meant[at + 1..])
-      == every rival in guesses[at].rivals { not is_allowed(answer, replaced(meant, at, rival)) }
+    spares_rivals(question, meant[..at], typed[at], meant[at + 1..])
+      == every rival in guesses[at].rivals {
+        not is_allowed(question.answer, replaced(meant, at, rival))
+      }
   } by {
     prove every rival: Text {
       replaced(meant, at, rival) == meant[..at] + [rival] + meant[at + 1..]
