@@ -87,25 +87,6 @@ pub spec fn adds_no_deck_part(deck: Deck, typed: Str, meant: [Str]) -> Bool {
   }
 }
 
-pub spec fn is_harmless(question: Question, step: Step) -> Bool {
-  match step {
-    :paired(typed, meant) => {
-      typed == meant
-        or ((is_one_edit(meant, typed) or lacks_accents(question.keyboard, meant, typed))
-          and respects_own_ending(question, typed, meant)
-          and is_excusable(question, typed)
-          and adds_no_deck_part(question.deck, typed, [meant]))
-    }
-    :joined(first, second) => {
-      is_excusable(question, first + second)
-        and adds_no_deck_part(question.deck, first + second, [first, second])
-        and not spoils(question.words, first + second, first)
-        and not spoils(question.words, first + second, second)
-    }
-    :missing(_) | :extra(_) => false
-  }
-}
-
 // The word is right, or the thumb slipped and didn't spoil an ending, or make a deck's word or
 // another form.
 pub spec fn is_at_most_a_slip(question: Question, typed: Str, meant: Str) -> Bool {
@@ -119,16 +100,25 @@ pub spec fn is_at_most_a_slip(question: Question, typed: Str, meant: Str) -> Boo
       and adds_no_deck_part(question.deck, typed, [meant]))
 }
 
-// `card_words` is every word of the card that's being answered. The step `spoils_rival` if it
-// spoils the ending of another word, which the card allows in its place.
-pub fn judge(question: Question, step: Step, spoils_rival: Bool) -> Finding {
-  claim if result is not :mistake(_) { is_harmless(question, step) }
-  claim if step is :paired(typed, meant) {
-    (result is not :mistake(_))
-      == (is_at_most_a_slip(question, typed, meant) and (typed == meant or not spoils_rival))
+// The step could be part of a typo, rivals aside.
+pub spec fn is_harmless(question: Question, step: Step) -> Bool {
+  match step {
+    :paired(typed, meant) => is_at_most_a_slip(question, typed, meant)
+    :joined(first, second) => {
+      is_excusable(question, first + second)
+        and adds_no_deck_part(question.deck, first + second, [first, second])
+        and not spoils(question.words, first + second, first)
+        and not spoils(question.words, first + second, second)
+    }
+    :missing(_) | :extra(_) => false
   }
+}
 
-  claim if step is :joined(_, _) and spoils_rival { result is :mistake(_) }
+// The step `spoils_rival` if it spoils the ending of another word, which the card allows in its
+// place.
+pub fn judge(question: Question, step: Step, spoils_rival: Bool) -> Finding {
+  claim (result is not :mistake(_))
+    == (is_harmless(question, step) and (step.mistyped_word() is none or not spoils_rival))
 
   // Accents left off never pass unmentioned, or as another kind of slip.
   claim if step is :paired(typed, meant) and lacks_accents(question.keyboard, meant, typed) {

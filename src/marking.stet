@@ -1,15 +1,14 @@
 // Marks a typed answer as correct, a typo or wrong.
 import ./accents { lacks_accents }
 import ./alignment { Cost, Rank, Step, is_join_alone }
-import ./answer { Answer, Word, allowed_words_are_on_card, is_allowed, is_on_card }
+import ./answer { Answer, allowed_words_are_on_card, is_allowed, is_on_card }
 import ./deck { Deck, is_in_deck, is_part_in_deck }
 import ./forms { are_forms_of, two_forms_are_a_mix_up }
-import ./judging { Finding, is_at_most_a_slip, is_excusable, is_harmless, judge }
+import ./judging { Finding, is_excusable, is_harmless, judge }
 import ./keyboard { Keyboard }
 import ./question { Question }
 import ./rivals {
-  are_at_most_slips, barred_words, has_only_slips, line_up_without_rivals, spoils_rival,
-  steps_spare_rivals,
+  are_forgivable, barred_words, is_forgivable_as, line_up_without_rivals, spoils_rival,
 }
 import ./slips { is_one_edit }
 import ./spelling { has_part }
@@ -29,23 +28,11 @@ pub fn mark(deck: Deck, answer: Answer, keyboard: Keyboard, typed: [Text]) -> Ma
   // Everything that the card allows is correct, and nothing else is.
   claim (result.verdict == :correct) == is_allowed(answer, typed)
 
-  // A typo is an allowed answer in which each word that differs is excusable.
+  // A typo is an allowed answer in which each word that differs is a slip that nothing bars.
   claim if result.verdict == :typo {
     result.notes.flat_map(note => note.step.typed_words()) == typed
       and is_allowed(answer, result.notes.flat_map(note => note.step.meant_words()))
-      and every note in result.notes { is_harmless(asked, note.step) }
-  }
-
-  // And each word that differs is a slip on this keyboard.
-  claim if result.verdict == :typo {
-    every note in result.notes {
-      if note.step is :paired(word, meant) { is_at_most_a_slip(asked, word, meant) }
-    }
-  }
-
-  // Nor does it spoil the ending of any word that could stand in its place.
-  claim if result.verdict == :typo {
-    steps_spare_rivals(asked, result.notes.map(note => note.step))
+      and are_forgivable(asked, result.notes.map(note => note.step))
   }
 
   // A missing space is let off only if it's the answer's one fault.
@@ -53,7 +40,7 @@ pub fn mark(deck: Deck, answer: Answer, keyboard: Keyboard, typed: [Text]) -> Ma
 
   // Nobody is failed for slips alone, whichever of the allowed answers they meant.
   claim every meant: List<Text> {
-    if has_only_slips(asked, typed, meant) { result.verdict != :wrong }
+    if is_forgivable_as(asked, typed, meant) { result.verdict != :wrong }
   }
 
   if answer.allows(typed) { return Mark { verdict: :correct, notes: [] } }
@@ -84,8 +71,8 @@ pub fn mark(deck: Deck, answer: Answer, keyboard: Keyboard, typed: [Text]) -> Ma
 fn line_up(question: Question, typed: [Text], barred: [Text]) -> List<Step> {
   claim every step in result { step is not :joined(_, _) }
   claim every meant: List<Text> {
-    if barred.is_empty() and has_only_slips(question, typed, meant) {
-      are_at_most_slips(question, result)
+    if barred.is_empty() and is_forgivable_as(question, typed, meant) {
+      every step in result { is_harmless(question, step) }
     }
   }
 
@@ -129,17 +116,7 @@ fn mark_steps(question: Question, typed: [Text], steps: [Step]) -> Mark {
   claim result.verdict != :correct and result.notes.map(note => note.step) == steps
   claim result.notes.flat_map(note => note.step.typed_words()) == typed
   claim is_allowed(question.answer, result.notes.flat_map(note => note.step.meant_words()))
-  claim if result.verdict == :typo { steps_spare_rivals(question, steps) }
-  claim if result.verdict == :typo {
-    every note in result.notes {
-      is_harmless(question, note.step)
-        and if note.step is :paired(word, meant) { is_at_most_a_slip(question, word, meant) }
-    }
-  }
-
-  claim if are_at_most_slips(question, steps) and steps_spare_rivals(question, steps) {
-    result.verdict == :typo
-  }
+  claim (result.verdict == :typo) == are_forgivable(question, steps)
 
   notes = List.filled_by(steps.size, at => {
     step = steps[at]

@@ -1,9 +1,8 @@
 // Decides when another word's protected ending counts against a mistyped word. It has to be a
 // rival: a word that the card allows in that one's place, if the other meant words are kept.
 import ./alignment { Step }
-import ./answer { Answer, Word, allowed_words_are_on_card, is_allowed }
-import ./deck { Deck }
-import ./judging { is_at_most_a_slip, judge, spoiled_words, spoils }
+import ./answer { allowed_words_are_on_card, is_allowed }
+import ./judging { is_at_most_a_slip, is_harmless, judge, spoiled_words, spoils }
 import ./question { Question }
 import ./readings { Guess, is_reading, replaced }
 
@@ -33,7 +32,14 @@ pub spec fn steps_spare_rivals(question: Question, steps: [Step]) -> Bool {
   every at in 0..steps.size { step_spares_rivals(question, steps, at) }
 }
 
-pub spec fn has_only_slips(question: Question, typed: [Text], meant: [Text]) -> Bool {
+// Nothing bars any of the steps, not even a rival.
+pub spec fn are_forgivable(question: Question, steps: [Step]) -> Bool {
+  steps_spare_rivals(question, steps) and every step in steps { is_harmless(question, step) }
+}
+
+// The card allows `meant`, and nothing bars a typed word from standing for the one in its place,
+// not even a rival. It has no steps, so it can say what a search has to find.
+pub spec fn is_forgivable_as(question: Question, typed: [Text], meant: [Text]) -> Bool {
   is_allowed(question.answer, meant) and meant.size == typed.size and every i in 0..typed.size {
     is_at_most_a_slip(question, typed[i], meant[i])
       and (typed[i] == meant[i] or spares_rivals(question, meant[..i], typed[i], meant[i + 1..]))
@@ -66,19 +72,17 @@ pub fn barred_words(question: Question, steps: [Step]) -> List<Text> {
 
 // Looks for steps that are all right or slips, and of which none spoils a rival.
 pub fn line_up_without_rivals(question: Question, typed: [Text]) -> List<Step>? {
-  claim if result is some(steps) {
-    are_at_most_slips(question, steps) and steps_spare_rivals(question, steps)
-  }
+  claim if result is some(steps) { are_forgivable(question, steps) }
 
   claim every meant: List<Text> {
-    if has_only_slips(question, typed, meant) { result is not none }
+    if is_forgivable_as(question, typed, meant) { result is not none }
   }
 
   guesses = typed.map(word => guess(question, word))
   prove every each: List<Text> {
-    has_only_slips(question, typed, each) == is_reading(question.answer, guesses, each)
+    is_forgivable_as(question, typed, each) == is_reading(question.answer, guesses, each)
   } by {
-    readings_have_only_slips(question, typed, guesses, each)
+    readings_are_forgivable(question, typed, guesses, each)
   }
 
   pair_up(typed, try readings.find(question.answer, guesses))

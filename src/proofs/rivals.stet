@@ -1,13 +1,6 @@
 // Terms and lemmas for the proof that an answer with only slips is found, whatever its rivals.
 part of rivals
 
-// No step is a mistake, rivals aside. `returns` spares callers a proof that `judge` never panics.
-pub spec fn are_at_most_slips(question: Question, steps: [Step]) -> Bool {
-  every step in steps {
-    if judge(question, step, spoils_rival: false) returns finding { finding is not :mistake(_) }
-  }
-}
-
 spec fn is_guess(question: Question, typed: Text, guessed: Guess) -> Bool {
   guessed.typed == typed
     and (every rival: Text {
@@ -20,7 +13,7 @@ spec fn is_guess(question: Question, typed: Text, guessed: Guess) -> Bool {
     }
 }
 
-proof fn readings_have_only_slips(
+proof fn readings_are_forgivable(
   question: Question,
   typed: [Text],
   guesses: [Guess],
@@ -29,7 +22,7 @@ proof fn readings_have_only_slips(
   require guesses.size == typed.size
   require every at in 0..typed.size { is_guess(question, typed[at], guesses[at]) }
 
-  claim has_only_slips(question, typed, meant) == is_reading(question.answer, guesses, meant)
+  claim is_forgivable_as(question, typed, meant) == is_reading(question.answer, guesses, meant)
 
   if not is_allowed(question.answer, meant) or meant.size != typed.size { return }
 
