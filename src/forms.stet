@@ -171,7 +171,7 @@ fn is_stem(stem: Str, is_ending: Bool) -> Bool {
 }
 
 // Says whether these are different forms of one set, of a kind that can follow the stem.
-pub fn Forms.are_two_forms(self, stem: Str, first: Str, second: Str) -> Bool {
+fn Forms.are_two_forms(self, stem: Str, first: Str, second: Str) -> Bool {
   claim result
     == (first != second and any set: Size {
       any is_ending: Bool {
@@ -199,32 +199,57 @@ spec fn is_stem_and_other_form(
   }
 }
 
+// The typed word is a mix-up with accents left off. If it's also the meant word with accents left
+// off, that counts only if the other form was typed in full, as in "enseno" for enseñó.
 pub spec fn lacks_accents_of_mix_up(
   forms: Forms,
   keyboard: Keyboard,
   typed: Str,
   meant: Str,
 ) -> Bool {
-  any end in letter_bounds(meant) {
-    is_stem_and_other_form(forms, keyboard, typed, meant[..end], meant[end..])
+  bounds = letter_bounds(meant)
+  typed_bounds = letter_bounds(typed)
+  if lacks_accents(keyboard, meant, typed) {
+    any n in 0..min(bounds.size, typed_bounds.size) {
+      forms.are_two_forms(meant[..bounds[n]], typed[typed_bounds[n]..], meant[bounds[n]..])
+    }
+  } else {
+    any end in bounds {
+      is_stem_and_other_form(forms, keyboard, typed, meant[..end], meant[end..])
+    }
   }
 }
 
 // Says whether the typed word is a mix-up of the meant one, once any missing accents are put back.
-pub fn Forms.is_mix_up_lacking_accents(self, keyboard: Keyboard, typed: Str, meant: Str) -> Bool {
+pub fn Forms.is_mix_up_lacking_accents(
+  self,
+  keyboard: Keyboard,
+  typed: Str,
+  meant: Str,
+  lacks_own_accents: Bool,
+) -> Bool {
+  proved require lacks_own_accents == lacks_accents(keyboard, meant, typed)
   claim result == lacks_accents_of_mix_up(self, keyboard, typed, meant)
 
-  letter_bounds(meant).any(end => @has_other_form(keyboard, typed, meant[..end], meant[end..]))
-}
+  for letters, end in letter_bounds(meant) {
+    (stem, own) = (meant[..end], meant[end..])
+    if not @has(own) { continue }
 
-fn Forms.has_other_form(self, keyboard: Keyboard, typed: Str, stem: Str, own: Str) -> Bool {
-  claim result == is_stem_and_other_form(self, keyboard, typed, stem, own)
+    // A word that lacks only its own accents is known to have the stem, and comparing it is slow.
+    rest = if lacks_own_accents {
+      typed[letter_bounds(typed)[letters]..]
+    } else {
+      after_stem(keyboard, stem, typed) else continue
+    }
 
-  if not @has(own) { return false }
+    if @are_two_forms(stem, rest, own) { return true }
+    if lacks_own_accents { continue }
+    if @accents.restore(keyboard, rest).any(other => @are_two_forms(stem, other, own)) {
+      return true
+    }
+  }
 
-  rest = after_stem(keyboard, stem, typed) else return false
-  @are_two_forms(stem, rest, own)
-    or @accents.restore(keyboard, rest).any(other => @are_two_forms(stem, other, own))
+  false
 }
 
 // The set's name, and its two forms as they're shown to the learner.

@@ -2,12 +2,12 @@
 import ./accents { after_stem, lacks_accents }
 import ./alignment { Step }
 import ./answer { Word }
-import ./deck { Deck, lacks_accents_of_deck_word, is_in_deck, is_part_in_deck }
-import ./forms { MixUp, lacks_accents_of_mix_up, is_mix_up }
+import ./deck { Deck, is_in_deck, is_part_in_deck, lacks_accents_of_deck_word }
+import ./forms { MixUp, is_mix_up, lacks_accents_of_mix_up }
 import ./keyboard { Keyboard }
 import ./question { Question }
 import ./slips { Slip, find_slip, is_one_edit, is_slip }
-import ./spelling { has_part, letter_bounds, parts }
+import ./spelling { has_part, parts }
 
 pub type Mistake =
   | mix_up(Frozen<MixUp>)  // Held inline, it would double the size of every finding.
@@ -45,24 +45,12 @@ pub spec fn spoils(card_words: [Word], typed: Str, text: Str) -> Bool {
   }
 }
 
-// After the same number of letters, the words go on with two forms of one set.
-spec fn end_in_two_forms(deck: Deck, typed: Str, meant: Str) -> Bool {
-  typed_bounds = letter_bounds(typed)
-  bounds = letter_bounds(meant)
-  any n in 0..min(bounds.size, typed_bounds.size) {
-    deck.forms.are_two_forms(meant[..bounds[n]], typed[typed_bounds[n]..], meant[bounds[n]..])
-  }
-}
-
-// It's another word or form with accents left off. If it's also the meant word with accents left
-// off, that counts only if the other form was typed in full.
+// It's another word or form with accents left off. A deck's word doesn't count if it's also the
+// meant word with accents left off.
 spec fn lacks_accents_of_another(question: Question, typed: Str, meant: Str) -> Bool {
-  if lacks_accents(question.keyboard, meant, typed) {
-    end_in_two_forms(question.deck, typed, meant)
-  } else {
-    lacks_accents_of_deck_word(question.deck, question.keyboard, typed)
-      or lacks_accents_of_mix_up(question.deck.forms, question.keyboard, typed, meant)
-  }
+  lacks_accents_of_mix_up(question.deck.forms, question.keyboard, typed, meant)
+    or (lacks_accents_of_deck_word(question.deck, question.keyboard, typed)
+      and not lacks_accents(question.keyboard, meant, typed))
 }
 
 // It's a listed whole word, or a mix-up of some word on the card.
@@ -187,19 +175,14 @@ fn mistake_lacking_accents(question: Question, typed: Str, meant: Str) -> Mistak
   claim (result is not none) == lacks_accents_of_another(question, typed, meant)
   claim result is none | some(:other_word(_) | :wrong_form)
 
-  if lacks_accents(question.keyboard, meant, typed) {
-    return if changes_form(question.deck, typed, meant) { :wrong_form } else { none }
-  }
-
-  if question.deck.card_with_accented(question.keyboard, typed) is some(card) {
+  deck = question.deck
+  lacks_own_accents = lacks_accents(question.keyboard, meant, typed)
+  if not lacks_own_accents and deck.card_with_accented(question.keyboard, typed) is some(card) {
     return :other_word(card)
   }
 
-  if question.deck.forms.is_mix_up_lacking_accents(question.keyboard, typed, meant) {
-    :wrong_form
-  } else {
-    none
-  }
+  is_form = deck.forms.is_mix_up_lacking_accents(question.keyboard, typed, meant, lacks_own_accents)
+  if is_form { :wrong_form } else { none }
 }
 
 // Returns the first card that has the typed word, or else the first of its parts that wasn't meant.
@@ -233,22 +216,6 @@ fn has_stem_and_other_ending(keyboard: Keyboard, word: Word, typed: Str) -> Bool
   0 < word.stem_size < word.text.size
     and after_stem(keyboard, word.text[..word.stem_size], typed) is some(rest)
     and rest.bytes != word.ending()
-}
-
-// Says whether the words end in different forms of one set, after the same number of letters. If
-// the stem has lost accents too, as in "enseno" for enseñó, that's no mix-up, but it's as wrong.
-fn changes_form(deck: Deck, typed: Str, meant: Str) -> Bool {
-  claim result == end_in_two_forms(deck, typed, meant)
-
-  typed_bounds = letter_bounds(typed)
-  for n, bound in letter_bounds(meant) {
-    typed_bound = typed_bounds.get(n) else break
-    if deck.forms.are_two_forms(meant[..bound], typed[typed_bound..], meant[bound..]) {
-      return true
-    }
-  }
-
-  false
 }
 
 // Chooses the most helpful name for a difference that's already known to be a mistake.
