@@ -119,70 +119,88 @@ pub fn judge(question: Question, step: Step, spoils_rival: Bool) -> Finding {
 
   match step {
     :paired(typed, meant) if typed == meant => :right
-    :paired(typed, meant) if question.deck.forms.mix_up(typed, meant) is some(mix_up) => {
-      :mistake(:mix_up(Frozen.of(mix_up)))
-    }
-    :paired(typed, meant)
-        if question.words.any(
-          word => word.text == meant and has_stem_and_other_ending(question.keyboard, word, typed)
-        ) => {
-      :mistake(:wrong_ending)
-    }
-    :paired(typed, meant) => match find_slip(
-      question.keyboard,
-      meant,
-      typed,
-      question.deck.forms.has_word(meant),
-    ) {
-      some(_) if spoils_rival => :mistake(:wrong_ending)
-      some(_)
-          if question.words.any(word => word.text == meant and differs_in_ending(word, typed)) => {
-        :mistake(:wrong_ending)
-      }
-      some(_) if objection(question, typed, [meant]) is some(finding) => finding
-      some(_) if mistake_lacking_accents(question, typed, meant) is some(mistake) =>
-        :mistake(mistake)
-      some(slip) => :slip(slip)
-      none => :mistake(name_mistake(question, typed, meant))
-    }
-    :joined(first, second) => {
-      spoiled = spoiled_words(question.words, first + second)
-      if spoils_rival or spoiled.has(first) or spoiled.has(second) {
-        return :mistake(:wrong_ending)
-      }
-
-      objection(question, first + second, [first, second]) else :missing_space
-    }
+    :paired(typed, meant) => judge_mistyped(question, typed, [meant], spoils_rival)
+    :joined(first, second) =>
+      judge_mistyped(question, first + second, [first, second], spoils_rival)
     :missing(_) => :mistake(:missing_word)
     :extra(_) => :mistake(:extra_word)
   }
 }
 
-// Returns why this word can't be let off, however much it looks like a slip.
-fn objection(question: Question, typed: Str, meant: [Str]) -> Finding? {
-  claim (result is none)
-    == (is_excusable(question, typed) and adds_no_deck_part(question.deck, typed, meant))
-
-  if source_card(question.deck, typed, meant) is some(card) { return :mistake(:other_word(card)) }
-
-  is_barred = question.deck.forms.has_word(typed)
-    or question.words.any(word => question.deck.forms.best_fit(typed, word.text) is not none)
-  if is_barred { :mistake(:wrong_form) } else { none }
-}
-
-// Returns the mistake that a slip would have been, if its accents had been typed.
-fn mistake_lacking_accents(question: Question, typed: Str, meant: Str) -> Mistake? {
-  claim (result is not none) == lacks_accents_of_another(question, typed, meant)
-  claim result is none | some(:other_word(_) | :wrong_form)
-
+// Every bar on a slip is here, in order, and the first that applies gives the reason. `meant` is
+// one word, or two that were typed with no space between.
+fn judge_mistyped(question: Question, typed: Str, meant: [Str], spoils_rival: Bool) -> Finding {
   deck = question.deck
-  lacks_own_accents = lacks_accents(question.keyboard, meant, typed)
-  if not lacks_own_accents and deck.card_with_accented(question.keyboard, typed) is some(card) {
-    return :other_word(card)
+  keyboard = question.keyboard
+
+  // 1. It's a mix-up of the meant word.
+  if meant is [word] and deck.forms.mix_up(typed, word) is some(mix_up) {
+    return :mistake(:mix_up(Frozen.of(mix_up)))
   }
 
-  is_form = deck.forms.is_mix_up_lacking_accents(question.keyboard, typed, meant, lacks_own_accents)
-  if is_form { :wrong_form } else { none }
+  // 2. Its protected ending was replaced. That's known without looking for a slip, which is slow.
+  if replaces_own_ending(question, typed, meant) { return :mistake(:wrong_ending) }
+
+  // 3. It's a slip, but in a protected ending: its own or a rival's.
+  excuse = find_excuse(question, typed, meant)
+  if excuse is not none and (spoils_rival or slips_in_own_ending(question, typed, meant)) {
+    return :mistake(:wrong_ending)
+  }
+
+  // 4. It has a word from the deck. One of this card's that's no slip is just out of place.
+  is_out_of_place = excuse is none and question.words.any(word => word.text == typed)
+  if not is_out_of_place and source_card(deck, typed, meant) is some(card) {
+    return :mistake(:other_word(card))
+  }
+
+  // 5. No slip of the thumb gives it.
+  let_off = excuse else return :mistake(:wrong_word)
+
+  // 6. It's a listed word, or a mix-up of any word on the card.
+  if is_listed_or_mix_up(question, typed) { return :mistake(:wrong_form) }
+
+  // Accents aren't put back on two words run together.
+  [word] = meant else return let_off
+  lacks_own_accents = lacks_accents(keyboard, word, typed)
+
+  // 7. It's a word from the deck with accents left off.
+  if not lacks_own_accents and deck.card_with_accented(keyboard, typed) is some(card) {
+    return :mistake(:other_word(card))
+  }
+
+  // 8. It's a mix-up of the meant word with accents left off.
+  if deck.forms.is_mix_up_lacking_accents(keyboard, typed, word, lacks_own_accents) {
+    return :mistake(:wrong_form)
+  }
+
+  let_off
+}
+
+// Returns what the word would be let off as, if nothing barred it.
+fn find_excuse(question: Question, typed: Str, meant: [Str]) -> Finding? {
+  [word] = meant else return :missing_space
+  :slip(try find_slip(question.keyboard, word, typed, question.deck.forms.has_word(word)))
+}
+
+// Says whether the meant word's stem has another ending, however far from a slip that is.
+fn replaces_own_ending(question: Question, typed: Str, meant: [Str]) -> Bool {
+  meant is [text] and question.words.any(word => {
+    word.text == text and has_stem_and_other_ending(question.keyboard, word, typed)
+  })
+}
+
+// Says whether a slip or a missing space touches the protected ending of a meant word.
+fn slips_in_own_ending(question: Question, typed: Str, meant: [Str]) -> Bool {
+  if meant is [text] {
+    question.words.any(word => word.text == text and differs_in_ending(word, typed))
+  } else {
+    spoiled_words(question.words, typed).any(word => meant.has(word))
+  }
+}
+
+fn is_listed_or_mix_up(question: Question, typed: Str) -> Bool {
+  forms = question.deck.forms
+  forms.has_word(typed) or question.words.any(word => forms.best_fit(typed, word.text) is not none)
 }
 
 // Returns the first card that has the typed word, or else the first of its parts that wasn't meant.
@@ -206,6 +224,7 @@ pub fn spoiled_words(card_words: [Word], typed: Str) -> List<Text> {
   Set.of(spoiled.map(word => copy word.text)).keys()
 }
 
+// Says whether a difference from this word is in its protected ending, or right at the bracket.
 fn differs_in_ending(word: Word, typed: Str) -> Bool {
   not word.ending().is_empty()
     and (typed.bytes.starts_with(word.stem()) or not typed.bytes.ends_with(word.ending()))
@@ -216,14 +235,4 @@ fn has_stem_and_other_ending(keyboard: Keyboard, word: Word, typed: Str) -> Bool
   0 < word.stem_size < word.text.size
     and after_stem(keyboard, word.text[..word.stem_size], typed) is some(rest)
     and rest.bytes != word.ending()
-}
-
-// Chooses the most helpful name for a difference that's already known to be a mistake.
-fn name_mistake(question: Question, typed: Str, meant: Str) -> Mistake {
-  if question.words.any(word => word.text == typed) { return :wrong_word }
-  if source_card(question.deck, typed, [meant]) is some(card) {
-    :other_word(card)
-  } else {
-    :wrong_word
-  }
 }
