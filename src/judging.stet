@@ -20,6 +20,10 @@ pub type Mistake =
 
 pub type Finding = right | slip(Slip) | missing_space | mistake(Mistake)
 
+// Whether a step spoils the ending of a rival, which is a word that the card allows in its place.
+// That depends on the other steps, so it's `unchecked` while a search is still choosing them.
+pub type RivalEndings = unchecked | spared | spoiled
+
 // Any difference has to be clear of a protected ending from both sides: the typed word has that
 // ending, and goes wrong before its stem is over. So "comio" has the wrong ending for com[o].
 pub spec fn respects_ending(word: Word, typed: Str) -> Bool {
@@ -102,11 +106,9 @@ pub spec fn is_harmless(question: Question, step: Step) -> Bool {
   }
 }
 
-// The step `spoils_rival` if it spoils the ending of another word, which the card allows in its
-// place.
-pub fn judge(question: Question, step: Step, spoils_rival: Bool) -> Finding {
+pub fn judge(question: Question, step: Step, rivals: RivalEndings) -> Finding {
   claim (result is not :mistake(_))
-    == (is_harmless(question, step) and (step.mistyped_word() is none or not spoils_rival))
+    == (is_harmless(question, step) and (step.mistyped_word() is none or rivals != :spoiled))
 
   // Accents left off never pass unmentioned, or as another kind of slip.
   claim if step is :paired(typed, meant) and lacks_accents(question.keyboard, meant, typed) {
@@ -119,9 +121,8 @@ pub fn judge(question: Question, step: Step, spoils_rival: Bool) -> Finding {
 
   match step {
     :paired(typed, meant) if typed == meant => :right
-    :paired(typed, meant) => judge_mistyped(question, typed, [meant], spoils_rival)
-    :joined(first, second) =>
-      judge_mistyped(question, first + second, [first, second], spoils_rival)
+    :paired(typed, meant) => judge_mistyped(question, typed, [meant], rivals)
+    :joined(first, second) => judge_mistyped(question, first + second, [first, second], rivals)
     :missing(_) => :mistake(:missing_word)
     :extra(_) => :mistake(:extra_word)
   }
@@ -129,7 +130,7 @@ pub fn judge(question: Question, step: Step, spoils_rival: Bool) -> Finding {
 
 // Every bar on a slip is here, in order, and the first that applies gives the reason. `meant` is
 // one word, or two that were typed with no space between.
-fn judge_mistyped(question: Question, typed: Str, meant: [Str], spoils_rival: Bool) -> Finding {
+fn judge_mistyped(question: Question, typed: Str, meant: [Str], rivals: RivalEndings) -> Finding {
   deck = question.deck
   keyboard = question.keyboard
 
@@ -143,7 +144,7 @@ fn judge_mistyped(question: Question, typed: Str, meant: [Str], spoils_rival: Bo
 
   // 3. It's a slip, but in a protected ending: its own or a rival's.
   excuse = find_excuse(question, typed, meant)
-  if excuse is not none and (spoils_rival or slips_in_own_ending(question, typed, meant)) {
+  if excuse is not none and (rivals == :spoiled or slips_in_own_ending(question, typed, meant)) {
     return :mistake(:wrong_ending)
   }
 

@@ -3,7 +3,7 @@ import ./fixtures { deck_of, listed }
 // Judges a step on the first card of a deck with these answers.
 fn judged(answers: [Text], step: Step, sets: Str = "") -> Finding {
   cards = deck_of(answers, listed(sets))
-  judge(Question(cards, cards.cards["0"].answer, :qwerty), step, spoils_rival: false)
+  judge(Question(cards, cards.cards["0"].answer, :qwerty), step, rivals: :unchecked)
 }
 
 test "a slip in the stem is let off" {

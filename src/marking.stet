@@ -4,11 +4,11 @@ import ./alignment { Cost, Rank, Step, is_join_alone }
 import ./answer { Answer, allowed_words_are_on_card, is_allowed, is_on_card }
 import ./deck { Deck, is_in_deck, is_part_in_deck }
 import ./forms { are_forms_of, two_forms_are_a_mix_up }
-import ./judging { Finding, is_excusable, is_harmless, judge }
+import ./judging { Finding, RivalEndings, is_excusable, is_harmless, judge }
 import ./keyboard { Keyboard }
 import ./question { Question }
 import ./rivals {
-  are_forgivable, barred_words, is_forgivable_as, line_up_without_rivals, spoils_rival,
+  are_forgivable, find_spoilers, is_forgivable_as, line_up_without_rivals, spoils_rival,
 }
 import ./slips { is_one_edit }
 import ./spelling { has_part }
@@ -46,32 +46,51 @@ pub fn mark(deck: Deck, answer: Answer, keyboard: Keyboard, typed: [Text]) -> Ma
   if answer.allows(typed) { return Mark { verdict: :correct, notes: [] } }
 
   question = Question(deck, answer, keyboard)
-  closest = line_up(question, typed, barred: [])
-  closest_mark = mark_steps(question, typed, closest)
-  if closest_mark.verdict == :typo { return closest_mark }
+  steps = line_up(question, typed)
+  closest = mark_steps(question, typed, steps)
+  if closest.verdict == :typo { return closest }
 
-  // Rivals that rule out the closest answer may not fit into another that's just as close.
-  barred = barred_words(question, closest)
-  if not barred.is_empty() and line_up_without_rivals(question, typed) is some(steps) {
-    return mark_steps(question, typed, steps)
-  }
+  // The closest answer has a mistake, but the words may still be a typo for another.
+  spoilers = find_spoilers(question, steps)
+  typo_without_rivals(question, typed, spoilers)
+    else typo_with_missing_space(question, typed)
+    else best_explanation(question, typed, closest, spoilers)
+}
 
-  for steps in alignment.with_space_restored(answer, typed) {
+// Rivals that rule out the closest answer may not fit into another that's just as close.
+fn typo_without_rivals(question: Question, typed: [Text], spoilers: [Text]) -> Mark? {
+  if spoilers.is_empty() { return none }
+  mark_steps(question, typed, try line_up_without_rivals(question, typed))
+}
+
+fn typo_with_missing_space(question: Question, typed: [Text]) -> Mark? {
+  for steps in alignment.with_space_restored(question.answer, typed) {
     respaced = mark_steps(question, typed, steps)
     if respaced.verdict == :typo { return respaced }
   }
 
-  if barred.is_empty() { return closest_mark }
-
-  // Those words were lined up as slips, so another answer may explain them better.
-  mark_steps(question, typed, line_up(question, typed, barred))
+  none
 }
 
-// This judges a word at a time, so it can't see rivals. The `barred` words are taken to spoil one.
-fn line_up(question: Question, typed: [Text], barred: [Text]) -> List<Step> {
+// Words that spoil a rival may have been lined up as slips, so another answer may explain them
+// better.
+fn best_explanation(
+  question: Question,
+  typed: [Text],
+  take closest: Mark,
+  spoilers: [Text],
+) -> Mark {
+  if spoilers.is_empty() { return closest }
+  mark_steps(question, typed, line_up(question, typed, spoilers))
+}
+
+// Finds the closest allowed answer. It judges a word at a time, so it can't see rivals, but a slip
+// costs as much as a near miss in `spoilers`, the typed words that spoiled one in an earlier
+// search.
+fn line_up(question: Question, typed: [Text], spoilers: [Text] = []) -> List<Step> {
   claim every step in result { step is not :joined(_, _) }
   claim every meant: List<Text> {
-    if barred.is_empty() and is_forgivable_as(question, typed, meant) {
+    if spoilers.is_empty() and is_forgivable_as(question, typed, meant) {
       every step in result { is_harmless(question, step) }
     }
   }
@@ -79,31 +98,34 @@ fn line_up(question: Question, typed: [Text], barred: [Text]) -> List<Step> {
   alignment.closest(
     question.answer,
     typed,
-    step => {
-      is_barred = step is :paired(word, _) and barred.has(word)
-      cost(question.keyboard, step, judge(question, step, is_barred))
-    },
+    step => cost(question, step, spoilers),
     (word, meant) => rank(question.deck, word, meant),
   )
 }
 
-// The weights of mistakes only choose which explanation a wrong answer gets. A mix-up is just
-// light enough to be chosen over another near miss.
-fn cost(keyboard: Keyboard, step: Step, finding: Finding) -> Cost {
-  match finding {
+// These only choose which explanation a wrong answer gets. A mix-up is just light enough to be
+// chosen over another near miss.
+const near_miss_weight = 100
+const mix_up_weight = near_miss_weight - 1
+const other_mistake_weight = 3 * near_miss_weight
+
+fn cost(question: Question, step: Step, spoilers: [Text]) -> Cost {
+  match judge(question, step, rivals: :unchecked) {
     :right => Cost {}
-    :slip(_) | :missing_space => Cost { slips: 1 }
-    :mistake(:mix_up(_)) => Cost { mistakes: 99 }
-    :mistake(:wrong_ending) => Cost { mistakes: 100 }
-    :mistake(_) if step is :paired(typed, meant) and is_near_miss(keyboard, meant, typed) => {
-      Cost { mistakes: 100 }
+    :slip(_) if step is :paired(typed, _) and spoilers.has(typed) => Cost {
+      mistakes: near_miss_weight,
     }
-    :mistake(_) => Cost { mistakes: 300 }
+    :slip(_) | :missing_space => Cost { slips: 1 }
+    :mistake(:mix_up(_)) => Cost { mistakes: mix_up_weight }
+    :mistake(:wrong_ending) => Cost { mistakes: near_miss_weight }
+    :mistake(_) if is_near_miss(question.keyboard, step) => Cost { mistakes: near_miss_weight }
+    :mistake(_) => Cost { mistakes: other_mistake_weight }
   }
 }
 
-fn is_near_miss(keyboard: Keyboard, meant: Str, typed: Str) -> Bool {
-  is_one_edit(meant, typed) or lacks_accents(keyboard, meant, typed)
+fn is_near_miss(keyboard: Keyboard, step: Step) -> Bool {
+  step is :paired(typed, meant)
+    and (is_one_edit(meant, typed) or lacks_accents(keyboard, meant, typed))
 }
 
 // A mix-up of several words in a choice goes by the first set, and then the shortest stem.
@@ -119,8 +141,8 @@ fn mark_steps(question: Question, typed: [Text], steps: [Step]) -> Mark {
   claim (result.verdict == :typo) == are_forgivable(question, steps)
 
   notes = List.filled_by(steps.size, at => {
-    step = steps[at]
-    Note { step, finding: judge(question, step, spoils_rival(question, steps, at)) }
+    endings: RivalEndings = if spoils_rival(question, steps, at) { :spoiled } else { :spared }
+    Note { step: steps[at], finding: judge(question, steps[at], endings) }
   })
 
   is_alignment = notes.flat_map(note => note.step.typed_words()) == typed

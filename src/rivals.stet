@@ -58,16 +58,16 @@ pub fn spoils_rival(question: Question, steps: [Step], at: Size) -> Bool {
   })
 }
 
-// Returns the typed words that spoil a rival.
-pub fn barred_words(question: Question, steps: [Step]) -> List<Text> {
+// Returns the typed words that spoil a rival's ending.
+pub fn find_spoilers(question: Question, steps: [Step]) -> List<Text> {
   claim if result.is_empty() { steps_spare_rivals(question, steps) }
 
-  var barred = List<Text>()
+  var spoilers = List<Text>()
   for at, step in steps {
-    if spoils_rival(question, steps, at) { barred += step.typed_words() }
+    if spoils_rival(question, steps, at) { spoilers += step.typed_words() }
   }
 
-  barred
+  spoilers
 }
 
 // Looks for steps that are all right or slips, and of which none spoils a rival.
@@ -102,7 +102,7 @@ fn guess(question: Question, typed: Text) -> Guess {
       if is_at_most_a_slip(question, typed, each.text) { words.has(each.text) }
     }
 
-    finding = judge(question, :paired(typed, word.text), spoils_rival: false)
+    finding = judge(question, :paired(typed, word.text), rivals: :unchecked)
     if finding is not :mistake(_) { words.push_unique(word.text) }
   }
 
