@@ -87,6 +87,11 @@ pub spec fn is_clean(step: Step, cost_of: fn(Step) -> Cost) -> Bool {
   if cost_of(step) returns cost { cost.mistakes == 0 }
 }
 
+// The same, and `cost_of` did return, so callers can rely on its claims about this step.
+pub spec fn is_found_clean(step: Step, cost_of: fn(Step) -> Cost) -> Bool {
+  not (if cost_of(step) returns cost { cost.mistakes > 0 })
+}
+
 // Each typed word can stand for the meant one in its place, with no mistake.
 pub spec fn pairs_cleanly(typed: [Text], meant: [Text], cost_of: fn(Step) -> Cost) -> Bool {
   meant.size <= typed.size
@@ -107,7 +112,7 @@ pub fn closest(
     if is_allowed(answer, meant)
         and meant.size == typed.size
         and pairs_cleanly(typed, meant, cost_of) {
-      every step in result { is_clean(step, cost_of) }
+      every step in result { is_found_clean(step, cost_of) }
     }
   }
 

@@ -107,6 +107,7 @@ pub spec fn is_harmless(question: Question, step: Step) -> Bool {
 }
 
 pub fn judge(question: Question, step: Step, rivals: RivalEndings) -> Finding {
+  // A step is let off exactly when nothing bars it.
   claim (result is not :mistake(_))
     == (is_harmless(question, step) and (step.mistyped_word() is none or rivals != :spoiled))
 
@@ -131,6 +132,11 @@ pub fn judge(question: Question, step: Step, rivals: RivalEndings) -> Finding {
 // Every bar on a slip is here, in order, and the first that applies gives the reason. `meant` is
 // one word, or two that were typed with no space between.
 fn judge_mistyped(question: Question, typed: Str, meant: [Str], rivals: RivalEndings) -> Finding {
+  // This is the hard case of `judge`'s first claim, which is too large to prove in one piece.
+  claim if meant is [word] and typed != word {
+    (result is not :mistake(_)) == (is_at_most_a_slip(question, typed, word) and rivals != :spoiled)
+  }
+
   deck = question.deck
   keyboard = question.keyboard
 
@@ -162,6 +168,9 @@ fn judge_mistyped(question: Question, typed: Str, meant: [Str], rivals: RivalEnd
 
   // Accents aren't put back on two words run together.
   [word] = meant else return let_off
+  prove is_slip(keyboard, word, typed, deck.forms.has_word(word))
+  prove respects_own_ending(question, typed, word)
+  prove adds_no_deck_part(deck, typed, [word])
   lacks_own_accents = lacks_accents(keyboard, word, typed)
 
   // 7. It's a word from the deck with accents left off.
@@ -179,6 +188,11 @@ fn judge_mistyped(question: Question, typed: Str, meant: [Str], rivals: RivalEnd
 
 // Returns what the word would be let off as, if nothing barred it.
 fn find_excuse(question: Question, typed: Str, meant: [Str]) -> Finding? {
+  claim if meant is [word] {
+    (result is not none)
+      == is_slip(question.keyboard, word, typed, question.deck.forms.has_word(word))
+  }
+
   [word] = meant else return :missing_space
   :slip(try find_slip(question.keyboard, word, typed, question.deck.forms.has_word(word)))
 }
@@ -200,6 +214,8 @@ fn slips_in_own_ending(question: Question, typed: Str, meant: [Str]) -> Bool {
 }
 
 fn is_listed_or_mix_up(question: Question, typed: Str) -> Bool {
+  claim result == is_another_form(question, typed)
+
   forms = question.deck.forms
   forms.has_word(typed) or question.words.any(word => forms.best_fit(typed, word.text) is not none)
 }

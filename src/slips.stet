@@ -92,6 +92,7 @@ pub fn is_one_edit(meant: Str, typed: Str) -> Bool {
 }
 
 pub spec fn is_slip(keyboard: Keyboard, meant: Str, typed: Str, is_listed_form: Bool) -> Bool {
+  opaque
   lacks_accents(keyboard, meant, typed)
     or is_one_edit_slip(keyboard, meant.char_list(), typed.char_list(), is_listed_form)
 }

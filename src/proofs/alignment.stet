@@ -8,7 +8,7 @@ spec fn is_on_trail(trail: Trail, step: Step) -> Bool {
 // If a path's cost has no mistakes, then none of its steps has one.
 spec fn counts_its_mistakes(path: Path, cost_of: fn(Step) -> Cost) -> Bool {
   every step: Step {
-    if path.cost.mistakes == 0 and is_on_trail(path.trail, step) { is_clean(step, cost_of) }
+    if path.cost.mistakes == 0 and is_on_trail(path.trail, step) { is_found_clean(step, cost_of) }
   }
 }
 
