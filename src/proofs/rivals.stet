@@ -27,9 +27,6 @@ proof fn readings_are_forgivable(
   if not is_allowed(question.answer, meant) or meant.size != typed.size { return }
 
   allowed_words_are_on_card(question.answer, meant)
-  prove every text in meant {
-    any word in question.words { word.text == text }
-  }
 
   prove every at in 0..meant.size {
     spares_rivals(question, meant[..at], typed[at], meant[at + 1..])
