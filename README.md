@@ -96,7 +96,7 @@ A slip is still wrong in these cases:
 **Cards**
 - A slash always chooses between whole words. `bonito/a` is refused, so write `bonito/bonita`. Put a very short word first, as in `a/hacia`, and write `km/h` as `kmh`. `acteur/trice` and `1/2` aren't refused, but are read as choices.
 - Only whole words can be optional, so write `amigo/amigos` and `l'eau/eau`.
-- Punctuation doesn't separate words, so `ne... pas` needs its space. "uno,dos" is wrong for `uno, dos`, and "35" is correct for `3,5`.
+- Punctuation doesn't separate words, so `ne... pas` needs its space. "uno,dos,tres" is wrong for `uno, dos, tres`, and "35" is correct for `3,5`.
 
 **Letters**
 - Two letters differ by an accent only if they share a key. So "manana" is a typo for `mañana` on qwerty, but wrong on the Spanish keyboard.
@@ -108,7 +108,7 @@ A slip is still wrong in these cases:
 - The list knows no grammar. The starter list fails "cafe" for `café` as it does "hable" for `hablé`, and it fails "perri" for `perro`, since `-í` and `-o` are in a set.
 - If several sets fit, the first in the file is named, so "casa" for `casas` may be called a verb's form. Put sets of whole words first.
 - Only a word's end can be mixed up. "qu'il" for `qu'ils` is caught, but "m'aime" for `l'aime` and "donne-le" for `donne-les` are typos unless you write `[l'aime]` and `donne-[les]`.
-- A slip in a listed form passes if it gives no other form or word from the deck. So the starter list lets "hablp" pass for `hablo`, and even "me" for `le`.
+- Without brackets, a slip in a listed form passes if it gives no other form or word from the deck. So the starter list lets "hablp" pass for `hablo`, and even "me" for `le`.
 - Only the last `--forms` is used.
 
 **Saved attempts**
