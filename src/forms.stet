@@ -231,13 +231,14 @@ pub fn Forms.is_mix_up_lacking_accents(
   proved require lacks_own_accents == lacks_accents(keyboard, meant, typed)
   claim result == lacks_accents_of_mix_up(self, keyboard, typed, meant)
 
+  typed_bounds = letter_bounds(typed)
   for letters, end in letter_bounds(meant) {
     (stem, own) = (meant[..end], meant[end..])
     if not @has(own) { continue }
 
     // A word that lacks only its own accents is known to have the stem, and comparing it is slow.
     rest = if lacks_own_accents {
-      typed[letter_bounds(typed)[letters]..]
+      typed[typed_bounds[letters]..]
     } else {
       after_stem(keyboard, stem, typed) else continue
     }

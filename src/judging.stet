@@ -21,8 +21,14 @@ pub type Mistake =
 pub type Finding = right | slip(Slip) | missing_space | mistake(Mistake)
 
 // Whether a step spoils the ending of a rival, which is a word that the card allows in its place.
-// That depends on the other steps, so it's `unchecked` while a search is still choosing them.
-pub type RivalEndings = unchecked | spared | spoiled
+// That depends on the other steps, so it's `unchecked` while a search is still choosing them, or
+// `suspected` if the same typed word spoiled one in an earlier search.
+pub table RivalEndings | bars_slip: Bool {
+  unchecked            | false
+  suspected            | true
+  spared               | false
+  spoiled              | true
+}
 
 // Any difference has to be clear of a protected ending from both sides: the typed word has that
 // ending, and goes wrong before its stem is over. So "comio" has the wrong ending for com[o].
@@ -109,7 +115,7 @@ pub spec fn is_harmless(question: Question, step: Step) -> Bool {
 pub fn judge(question: Question, step: Step, rivals: RivalEndings) -> Finding {
   // A step is let off exactly when nothing bars it.
   claim (result is not :mistake(_))
-    == (is_harmless(question, step) and (step.mistyped_word() is none or rivals != :spoiled))
+    == (is_harmless(question, step) and (step.mistyped_word() is none or not rivals.bars_slip))
 
   // Accents left off never pass unmentioned, or as another kind of slip.
   claim if step is :paired(typed, meant) and lacks_accents(question.keyboard, meant, typed) {
@@ -134,7 +140,8 @@ pub fn judge(question: Question, step: Step, rivals: RivalEndings) -> Finding {
 fn judge_mistyped(question: Question, typed: Str, meant: [Str], rivals: RivalEndings) -> Finding {
   // This is the hard case of `judge`'s first claim, which is too large to prove in one piece.
   claim if meant is [word] and typed != word {
-    (result is not :mistake(_)) == (is_at_most_a_slip(question, typed, word) and rivals != :spoiled)
+    (result is not :mistake(_))
+      == (is_at_most_a_slip(question, typed, word) and not rivals.bars_slip)
   }
 
   deck = question.deck
@@ -150,7 +157,7 @@ fn judge_mistyped(question: Question, typed: Str, meant: [Str], rivals: RivalEnd
 
   // 3. It's a slip, but in a protected ending: its own or a rival's.
   excuse = find_excuse(question, typed, meant)
-  if excuse is not none and (rivals == :spoiled or slips_in_own_ending(question, typed, meant)) {
+  if excuse is not none and (rivals.bars_slip or slips_in_own_ending(question, typed, meant)) {
     return :mistake(:wrong_ending)
   }
 
@@ -171,7 +178,7 @@ fn judge_mistyped(question: Question, typed: Str, meant: [Str], rivals: RivalEnd
   prove is_slip(keyboard, word, typed, deck.forms.has_word(word))
   prove respects_own_ending(question, typed, word)
   prove adds_no_deck_part(deck, typed, [word])
-  lacks_own_accents = lacks_accents(keyboard, word, typed)
+  lacks_own_accents = let_off is :slip(:accent) and lacks_accents(keyboard, word, typed)
 
   // 7. It's a word from the deck with accents left off.
   if not lacks_own_accents and deck.card_with_accented(keyboard, typed) is some(card) {

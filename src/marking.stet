@@ -84,9 +84,8 @@ fn best_explanation(
   mark_steps(question, typed, line_up(question, typed, spoilers))
 }
 
-// Finds the closest allowed answer. It judges a word at a time, so it can't see rivals, but a slip
-// costs as much as a near miss in `spoilers`, the typed words that spoiled one in an earlier
-// search.
+// Finds the closest allowed answer. It judges a word at a time, so it can't see rivals. `spoilers`
+// are the typed words that spoiled one in an earlier search.
 fn line_up(question: Question, typed: [Text], spoilers: [Text] = []) -> List<Step> {
   claim every step in result { step is not :joined(_, _) }
   claim every meant: List<Text> {
@@ -110,11 +109,9 @@ const mix_up_weight = near_miss_weight - 1
 const other_mistake_weight = 3 * near_miss_weight
 
 fn cost(question: Question, step: Step, spoilers: [Text]) -> Cost {
-  match judge(question, step, rivals: :unchecked) {
+  is_spoiler = step is :paired(typed, _) and spoilers.has(typed)
+  match judge(question, step, rivals: if is_spoiler { :suspected } else { :unchecked }) {
     :right => Cost {}
-    :slip(_) if step is :paired(typed, _) and spoilers.has(typed) => Cost {
-      mistakes: near_miss_weight,
-    }
     :slip(_) | :missing_space => Cost { slips: 1 }
     :mistake(:mix_up(_)) => Cost { mistakes: mix_up_weight }
     :mistake(:wrong_ending) => Cost { mistakes: near_miss_weight }
